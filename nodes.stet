@@ -1,0 +1,131 @@
+// Stores the values of a graph, and tracks which of them can still be trusted.
+//
+// A node is current if it isn't suspect and its span has the time. These hold between calls:
+// - If a node isn't suspect, none of the nodes that it read is suspect, has changed since, or has
+//   a span that doesn't cover its own.
+// - A node's `readers` are exactly the nodes whose last run read it.
+
+import ./cells { Id }
+import ./reader { Reader }
+import ./span { Span, always }
+
+// Counts the times that a node's value has changed.
+pub type Version = Int
+
+// What one run of a computation depended on.
+pub data Trace {
+  reads: Map<Id, Version> = Map(),  // In the order of their first reads.
+  span: Span = always,              // Where its own readings of the clock hold.
+}
+
+pub data Formula { compute: fn(edit Reader) -> List<u8>, last_run: Trace? = none }
+
+pub type Node {
+  // Values are kept encoded, which lets one graph hold many types. It also tells apart values that
+  // `==` doesn't but a computation can, such as Maps in different orders.
+  pub readonly value: List<u8> = [],
+  pub readonly version: Version = 0,
+
+  // Where all the readings of the clock behind the value hold, however indirect they are.
+  pub readonly span: Span = always,
+
+  is_suspect: Bool = false,
+  readers: Set<Id> = Set(),
+
+  // An input has none, and nor does a derived value while it's being updated.
+  formula: Formula? = none,
+}
+
+pub type Nodes { by_id: Map<Id, Node>, next_id: Int }
+
+pub fn Nodes.new() -> Nodes { Nodes { by_id: Map(), next_id: 0 } }
+
+pub fn Nodes.at(self, id: Id) -> edit Node {
+  @by_id.get(id) else panic("the cell isn't in this graph")
+}
+
+pub fn Nodes.add_input(edit self, take value: List<u8>) -> Id { @add(Node { value }) }
+
+pub fn Nodes.add_derived(edit self, take compute: fn(edit Reader) -> List<u8>) -> Id {
+  @add(Node { is_suspect: true, formula: Formula { compute } })
+}
+
+fn Nodes.add(edit self, take node: Node) -> Id {
+  id = Id(@next_id)
+  @next_id += 1
+  @by_id[id] = node
+  id
+}
+
+pub fn Nodes.is_current(self, id: Id, time: Moment) -> Bool {
+  node = @at(id)
+  not node.is_suspect and node.span.has(time)
+}
+
+// Edits an input, and returns the nodes that have become suspect.
+pub fn Nodes.set(edit self, id: Id, take value: List<u8>) -> List<Id> {
+  if @at(id).store(value) { @suspect_readers(id) } else { [] }
+}
+
+// Lends out a node's formula until `finish_update`.
+pub fn Nodes.begin_update(edit self, id: Id) -> Formula {
+  edit node = @at(id)
+  formula = node.formula.take() else panic("a derived value depends on itself")
+
+  // The node's readers have expired too, but the clock could return to their spans. By then this
+  // node may read other inputs, and an edit to its old ones would no longer reach them.
+  if not replace(edit node.is_suspect, true) { _ = @suspect_readers(id) }
+  formula
+}
+
+// Keeps the outcome of a new run of a formula that's been lent out.
+pub fn Nodes.record_run(
+  edit self,
+  id: Id,
+  edit formula: Formula,
+  take value: List<u8>,
+  take run: Trace,
+) {
+  _ = @at(id).store(value)
+  if formula.last_run is some(earlier) {
+    for source, _ in earlier.reads {
+      if not run.reads.has(source) { _ = @at(source).readers.swap_remove(id) }
+    }
+  }
+
+  for source, _ in run.reads { @at(source).readers.add(id) }
+  formula.last_run = run
+}
+
+// Takes the formula back, once everything that its last run read is current.
+pub fn Nodes.finish_update(edit self, id: Id, take formula: Formula) {
+  run = formula.last_run else panic("an update runs a formula that has never run")
+  var span = run.span
+  for source, _ in run.reads { span = span.intersection(@at(source).span) }
+
+  edit node = @at(id)
+  node.span = span
+  node.is_suspect = false
+  node.formula = formula
+}
+
+// Makes all that depends on a node suspect, and returns those that weren't already.
+fn Nodes.suspect_readers(edit self, id: Id) -> List<Id> {
+  var marked = List<Id>(), waiting = @at(id).readers.keys()
+  while waiting.pop() is some(next) {
+    edit node = @at(next)
+    if replace(edit node.is_suspect, true) { continue }
+    marked.push(next)
+    for reader in node.readers { waiting.push(reader) }
+  }
+
+  marked
+}
+
+// Returns whether the value changed.
+fn Node.store(edit self, take value: List<u8>) -> Bool {
+  if value == @value { return false }
+  @value = value
+  @version += 1
+  true
+}

@@ -1,0 +1,100 @@
+// What a computation is given: the only way for it to read the time and other values.
+
+import bytes { Anywhere, Bytes }
+import ./cells { Cell, Id }
+import ./comparisons
+import ./nodes { Nodes, Trace }
+import ./span { Reading }
+
+// It's unique because a copy would let a computation make readings that nobody recorded.
+pub unique type Reader {
+  internal time: Moment,
+  internal nodes: Nodes,
+  run: Trace,  // What the innermost running computation has depended on so far.
+}
+
+internal fn Reader.new(time: Moment) -> Reader {
+  Reader { time, nodes: Nodes.new(), run: Trace {} }
+}
+
+// Returns an input or a derived value, and makes the computation depend on it.
+pub fn Reader.get<T: Bytes<Anywhere> + Owned, Kind>(edit self, cell: Cell<T, Kind>) -> T {
+  value = @get_unrecorded(cell)
+  @run.reads[cell.id] = @nodes.at(cell.id).version
+  value
+}
+
+// Whether the time is `moment` or later.
+pub fn Reader.has_reached(edit self, moment: Moment) -> Bool {
+  claim result == (@time >= moment)
+  claim every time: Moment {
+    if @run.span.has(time) { result == (time >= moment) }
+  }
+
+  @record(comparisons.has_reached(@time, moment))
+}
+
+// Whether the time is earlier than `moment`.
+pub fn Reader.is_before(edit self, moment: Moment) -> Bool {
+  claim result == (@time < moment)
+  claim every time: Moment {
+    if @run.span.has(time) { result == (time < moment) }
+  }
+
+  not @has_reached(moment)
+}
+
+// Whether the time is later than `moment`.
+pub fn Reader.is_after(edit self, moment: Moment) -> Bool {
+  claim result == (@time > moment)
+  claim every time: Moment {
+    if @run.span.has(time) { result == (time > moment) }
+  }
+
+  @record(comparisons.is_after(@time, moment))
+}
+
+// Limits the running computation to the time for which a reading holds, and returns its answer.
+fn Reader.record<T: Owned>(edit self, take reading: Reading<T>) -> T {
+  claim every time: Moment {
+    @run.span.has(time) == ((old @run.span).has(time) and (old reading.span).has(time))
+  }
+
+  @run.span = @run.span.intersection(reading.span)
+  reading.answer
+}
+
+internal fn Reader.get_unrecorded<T: Bytes<Anywhere> + Owned, Kind>(
+  edit self,
+  cell: Cell<T, Kind>,
+) -> T {
+  @update(cell.id)
+  bytes.try_decode<T>(@nodes.at(cell.id).value) else panic("the cell is from another graph")
+}
+
+// Makes a node current, and runs its computation only if something that it depended on has changed.
+// allow(may-not-terminate): Each level holds a different node's formula, and a cycle panics.
+internal fn Reader.update(edit self, id: Id) {
+  if @nodes.is_current(id, @time) { return }
+
+  var formula = @nodes.begin_update(id)
+  if not (formula.last_run is some(run) and @would_repeat(run)) {
+    outer = replace(edit @run, Trace {})
+    value = formula.compute(edit self)
+    @nodes.record_run(id, edit formula, value, replace(edit @run, outer))
+  }
+
+  @nodes.finish_update(id, formula)
+}
+
+// Whether a run would get all the same answers now. The order matters: after the first difference,
+// the later reads may be in a branch that's no longer taken, and mustn't be computed.
+fn Reader.would_repeat(edit self, run: Trace) -> Bool {
+  if not run.span.has(@time) { return false }
+  for source, version in run.reads {
+    @update(source)
+    if @nodes.at(source).version != version { return false }
+  }
+
+  true
+}
