@@ -5,7 +5,9 @@ pub module
 
 import bytes { Anywhere, Bytes }
 import ./cells
+import ./nodes { Version }
 import ./reader
+import ./timetable { Timetable }
 
 pub type Reader = reader.Reader
 pub type Id = cells.Id
@@ -23,17 +25,52 @@ pub type Derived<T> = Cell<T, Computed>
 
 // Holds inputs and the values derived from them, as of the time that it was last given. It never
 // reads a clock itself.
-pub unique type Graph { reader: Reader }
+pub unique type Graph {
+  reader: Reader,
 
-pub fn Graph.new(now: Moment) -> Graph { Graph { reader: Reader.new(now) } }
+  // Each watched value, with the version that a refresh last reported.
+  watched: Map<Id, Version?>,
+
+  // A watched value is in the timetable with its span, unless it's pending. It's pending if it was
+  // newly watched, or may have been affected by an edit, since the last refresh.
+  timetable: Timetable,
+  pending: Set<Id>,
+}
+
+// What a refresh found.
+pub data Update {
+  // The watched values that have changed since the last refresh, or are newly watched, oldest
+  // first.
+  changed: Set<Id>,
+
+  // No watched value changes before this, unless an input is edited. If it's none, none ever does.
+  wake: Moment?,
+}
+
+pub fn Update.has_changed<T>(self, value: Derived<T>) -> Bool { @changed.has(value.id) }
+
+pub fn Graph.new(now: Moment) -> Graph {
+  Graph { reader: Reader.new(now), watched: Map(), timetable: Timetable.new(), pending: Set() }
+}
 
 pub fn Graph.input<T: Bytes<Anywhere> + Owned>(edit self, take value: T) -> Input<T> {
   Input<T>.of(@reader.nodes.add_input(bytes.encode(value)))
 }
 
-// Adds a derived value. `compute` is a named function, with `_` for its Reader and any other
-// arguments filled in, as in `is_overdue(_, deadline)`.
+// Adds a derived value, and watches it. `compute` is a named function, with `_` for its Reader and
+// any other arguments filled in, as in `is_overdue(_, deadline)`.
 pub fn Graph.derive<T: Bytes<Anywhere> + Owned>(
+  edit self,
+  take compute: fn(edit Reader) -> T,
+) -> Derived<T> {
+  value = @helper(compute)
+  @watch(value)
+  value
+}
+
+// Adds a derived value that isn't watched. It's computed only when it's read, and causes wakeups
+// only while a watched value reads it.
+pub fn Graph.helper<T: Bytes<Anywhere> + Owned>(
   edit self,
   take compute: fn(edit Reader) -> T,
 ) -> Derived<T> {
@@ -47,9 +84,24 @@ fn compute_encoded<T: Bytes<Anywhere> + Owned>(
   bytes.encode(compute(edit now))
 }
 
-// Edits an input. Setting it to the value that it has does nothing.
+// Has each later refresh keep a value up to date, report its changes and wake for it.
+pub fn Graph.watch<T>(edit self, value: Derived<T>) {
+  if @watched.has(value.id) { return }
+  @watched[value.id] = none
+  @pending.add(value.id)
+}
+
+// Turns a value into a helper, as when its label has scrolled out of sight.
+pub fn Graph.unwatch<T>(edit self, value: Derived<T>) {
+  _ = @watched.swap_remove(value.id)
+  _ = @pending.swap_remove(value.id)
+  @timetable.remove(value.id)
+}
+
+// Edits an input. Setting it to the value that it has does nothing. Otherwise the last wake time no
+// longer applies, so refresh before you sleep.
 pub fn Graph.set<T: Bytes<Anywhere> + Owned>(edit self, input: Input<T>, take value: T) {
-  _ = @reader.nodes.set(input.id, bytes.encode(value))
+  @reconsider(@reader.nodes.set(input.id, bytes.encode(value)))
 }
 
 // Returns a value as of the graph's time and its latest edits.
@@ -63,5 +115,32 @@ pub fn Graph.expiry<T>(edit self, value: Derived<T>) -> Moment? {
   @reader.nodes.at(value.id).span.expiry()
 }
 
-// Moves the graph to a time, which may be earlier than the last.
-pub fn Graph.refresh(edit self, now: Moment) { @reader.time = now }
+// Moves the graph to a time, which may be earlier than the last or the same, and brings the watched
+// values up to date. It looks only at those that have expired or that an edit may have affected.
+pub fn Graph.refresh(edit self, now: Moment) -> ignorable Update {
+  @reader.time = now
+  while @timetable.find_expired(now) is some(id) { @make_pending(id) }
+
+  // Values mostly read older ones, so starting with the oldest keeps a long chain from recursing.
+  var changed = Set<Id>()
+  for id in replace(edit @pending, Set()).keys().sorted() {
+    @reader.update(id)
+    node = @reader.nodes.at(id)
+    @timetable.put(id, node.span)
+    if replace(edit @watched[id], node.version) != node.version { changed.add(id) }
+  }
+
+  Update { changed, wake: @timetable.next_expiry() }
+}
+
+// Leaves those of the suspect values that are watched for the next refresh.
+fn Graph.reconsider(edit self, suspects: [Id]) {
+  for id in suspects {
+    if @watched.has(id) { @make_pending(id) }
+  }
+}
+
+fn Graph.make_pending(edit self, id: Id) {
+  @timetable.remove(id)
+  @pending.add(id)
+}

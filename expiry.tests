@@ -86,3 +86,69 @@ test "an edit counts even if == can't see it" {
   graph.set(names, Set<Text>.of(["bo", "ann"]))
   expect graph.get(line) == "bo ann"
 }
+
+test "a refresh reports what changed, and the next moment to wake" {
+  var graph = Graph.new(noon)
+  expect graph.refresh(noon).wake is none
+
+  late = graph.derive(is_overdue(_, graph.input(noon + 2h)))
+  soon = graph.derive(is_overdue(_, graph.input(noon + 1h)))
+  first = graph.refresh(noon)
+  expect first.changed.keys() == [late.id, soon.id] and first.wake == noon + 1h
+
+  early = graph.refresh(noon + 1h - 1us)
+  expect early.changed.is_empty() and early.wake == noon + 1h
+
+  on_time = graph.refresh(noon + 1h)
+  expect on_time.has_changed(soon) and not on_time.has_changed(late) and on_time.wake == noon + 2h
+  expect graph.refresh(noon + 9h).wake is none
+
+  back = graph.refresh(noon)
+  expect back.changed.keys() == [late.id, soon.id] and back.wake == noon + 1h
+}
+
+test "a helper wakes the program only while its branch is taken" {
+  var graph = Graph.new(noon)
+  is_done = graph.input(false)
+  overdue = graph.helper(is_overdue(_, graph.input(noon + 1h)))
+  _ = graph.derive(status(_, is_done, overdue))
+  expect graph.refresh(noon).wake == noon + 1h
+
+  graph.set(is_done, true)
+  expect not graph.get(overdue)
+  expect graph.refresh(noon).wake is none
+
+  graph.set(is_done, false)
+  expect graph.refresh(noon).wake == noon + 1h
+}
+
+test "a value that isn't watched causes no wakeup, and is still right when it's read" {
+  var graph = Graph.new(noon)
+  overdue = graph.derive(is_overdue(_, graph.input(noon + 1h)))
+  graph.refresh(noon)
+  graph.unwatch(overdue)
+  expect graph.refresh(noon).wake is none
+  expect graph.refresh(noon + 1h).changed.is_empty() and graph.get(overdue)
+
+  graph.watch(overdue)
+  expect graph.refresh(noon + 1h).has_changed(overdue)
+}
+
+test "a change is reported even if the value was read first" {
+  var graph = Graph.new(noon)
+  deadline = graph.input(noon + 1h)
+  overdue = graph.derive(is_overdue(_, deadline))
+  graph.refresh(noon)
+  graph.set(deadline, noon)
+  expect graph.get(overdue)
+  expect graph.refresh(noon) == Update { changed: Set.of([overdue.id]), wake: none }
+}
+
+test "an edit that leaves a value as it was moves the wake time, and reports no change" {
+  var graph = Graph.new(noon)
+  deadline = graph.input(noon + 1h)
+  _ = graph.derive(is_overdue(_, deadline))
+  graph.refresh(noon)
+  graph.set(deadline, noon + 3h)
+  expect graph.refresh(noon) == Update { changed: Set(), wake: noon + 3h }
+}
