@@ -5,11 +5,13 @@ pub module
 
 import bytes { Anywhere, Bytes }
 import ./cells
+import ./intervals
 import ./nodes { Version }
 import ./reader
 import ./timetable { Timetable }
 
 pub type Reader = reader.Reader
+pub type Rounding = intervals.Rounding
 pub type Id = cells.Id
 pub type Cell<T, Kind> = cells.Cell<T, Kind>
 

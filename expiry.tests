@@ -152,3 +152,31 @@ test "an edit that leaves a value as it was moves the wake time, and reports no 
   graph.set(deadline, noon + 3h)
   expect graph.refresh(noon) == Update { changed: Set(), wake: noon + 3h }
 }
+
+fn age(edit now: Reader, posted: Moment) -> Text {
+  if now.is_before(posted + 1h) { "{now.since(posted, 1m)}m" } else { "{now.since(posted, 1h)}h" }
+}
+
+test "a label wakes each minute while it shows minutes, and then each hour" {
+  var graph = Graph.new(noon)
+  label = graph.derive(age(_, noon))
+  expect graph.refresh(noon + 5m + 30s).wake == noon + 6m and graph.get(label) == "5m"
+  expect graph.refresh(noon + 59m).wake == noon + 1h and graph.get(label) == "59m"
+  expect graph.refresh(noon + 1h).wake == noon + 2h and graph.get(label) == "1h"
+  expect graph.refresh(noon + 1m).wake == noon + 2m and graph.get(label) == "1m"
+}
+
+fn minutes_left(edit now: Reader, end: Moment) -> Int {
+  if now.has_reached(end) { 0 } else { now.until(end, 1m) }
+}
+
+test "a countdown wakes once for each number, and then no more" {
+  var graph = Graph.new(noon), shown = List<Int>(), next = some(noon)
+  countdown = graph.derive(minutes_left(_, noon + 150s))
+  while next is some(now) {
+    next = graph.refresh(now).wake
+    shown.push(graph.get(countdown))
+  }
+
+  expect shown == [3, 2, 1, 0]
+}

@@ -3,6 +3,7 @@
 import bytes { Anywhere, Bytes }
 import ./cells { Cell, Id }
 import ./comparisons
+import ./intervals { Rounding, rounds_to }
 import ./nodes { Nodes, Trace }
 import ./span { Reading }
 
@@ -52,6 +53,31 @@ pub fn Reader.is_after(edit self, moment: Moment) -> Bool {
   }
 
   @record(comparisons.is_after(@time, moment))
+}
+
+// Returns how many units have passed since `start`, which is negative if it's still to come.
+pub fn Reader.since(edit self, start: Moment, unit: Duration, rounding: Rounding = :down) -> Int {
+  require unit > 0s
+  claim every time: Moment {
+    if time == @time or @run.span.has(time) {
+      rounds_to(time.micros() - start.micros(), unit.micros(), rounding, result)
+    }
+  }
+
+  @record(intervals.since(@time, start, unit, rounding))
+}
+
+// Returns how many units are left until `end`, which is negative if it has passed. It rounds up by
+// default, so that a countdown shows zero only once the time has come.
+pub fn Reader.until(edit self, end: Moment, unit: Duration, rounding: Rounding = :up) -> Int {
+  require unit > 0s
+  claim every time: Moment {
+    if time == @time or @run.span.has(time) {
+      rounds_to(end.micros() - time.micros(), unit.micros(), rounding, result)
+    }
+  }
+
+  @record(intervals.until(@time, end, unit, rounding))
 }
 
 // Limits the running computation to the time for which a reading holds, and returns its answer.
