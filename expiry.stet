@@ -9,9 +9,11 @@ import ./intervals
 import ./nodes { Version }
 import ./reader
 import ./timetable { Timetable }
+import ./windows
 
 pub type Reader = reader.Reader
 pub type Rounding = intervals.Rounding
+pub type Window = windows.Window
 pub type Id = cells.Id
 pub type Cell<T, Kind> = cells.Cell<T, Kind>
 

@@ -180,3 +180,18 @@ test "a countdown wakes once for each number, and then no more" {
 
   expect shown == [3, 2, 1, 0]
 }
+
+fn shows_cursor(edit now: Reader, has_focus: Input<Bool>) -> Bool {
+  now.get(has_focus) and now.is_in(Window { start: noon, length: 600ms, period: 1s })
+}
+
+test "a cursor blinks only while it has the focus" {
+  var graph = Graph.new(noon)
+  has_focus = graph.input(true)
+  cursor = graph.derive(shows_cursor(_, has_focus))
+  expect graph.refresh(noon).wake == noon + 600ms and graph.get(cursor)
+  expect graph.refresh(noon + 600ms).wake == noon + 1s and not graph.get(cursor)
+
+  graph.set(has_focus, false)
+  expect graph.refresh(noon + 700ms).wake is none
+}

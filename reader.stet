@@ -6,6 +6,7 @@ import ./comparisons
 import ./intervals { Rounding, rounds_to }
 import ./nodes { Nodes, Trace }
 import ./span { Reading }
+import ./windows { Window }
 
 // It's unique because a copy would let a computation make readings that nobody recorded.
 pub unique type Reader {
@@ -78,6 +79,15 @@ pub fn Reader.until(edit self, end: Moment, unit: Duration, rounding: Rounding =
   }
 
   @record(intervals.until(@time, end, unit, rounding))
+}
+
+// Whether a repeating window is open.
+pub fn Reader.is_in(edit self, window: Window) -> Bool {
+  claim every time: Moment {
+    if time == @time or @run.span.has(time) { result == window.is_open_at(time.micros()) }
+  }
+
+  @record(windows.is_in(@time, window))
 }
 
 // Limits the running computation to the time for which a reading holds, and returns its answer.
