@@ -6,6 +6,7 @@ pub module
 import bytes { Anywhere, Bytes }
 import ./cells
 import ./intervals
+import ./local_time
 import ./nodes { Version }
 import ./reader
 import ./timetable { Timetable }
@@ -14,8 +15,13 @@ import ./windows
 pub type Reader = reader.Reader
 pub type Rounding = intervals.Rounding
 pub type Window = windows.Window
+pub type Hours = local_time.Hours
+pub type Weekday = local_time.Weekday
 pub type Id = cells.Id
 pub type Cell<T, Kind> = cells.Cell<T, Kind>
+
+// Monday to Friday.
+pub const weekdays: List<Weekday> = local_time.weekdays
 
 // A cell's Kind says where its value comes from, so that setting a derived value doesn't compile.
 pub data Edited {}

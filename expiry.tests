@@ -1,3 +1,6 @@
+import time { TimeOfDay }
+import zone { Zone }
+
 const noon: Moment = Moment.epoch() + 12h
 
 fn is_overdue(edit now: Reader, deadline: Input<Moment>) -> Bool {
@@ -194,4 +197,19 @@ test "a cursor blinks only while it has the focus" {
 
   graph.set(has_focus, false)
   expect graph.refresh(noon + 700ms).wake is none
+}
+
+fn sign(edit now: Reader, hours: Input<(TimeOfDay, TimeOfDay)>, place: Zone) -> Text {
+  (opens, closes) = now.get(hours)
+  is_open = now.is_open([Hours { days: weekdays, opens, closes }], place)
+  if is_open { "open" } else { "closed on {now.today(place)}" }
+}
+
+test "a shop's sign follows its own clock" {
+  var graph = Graph.new(noon)
+  hours = graph.input((try TimeOfDay.of(9, 0, 0), try TimeOfDay.of(17, 0, 0)))
+  door = graph.derive(sign(_, hours, try zone.parse_posix("EST5")))
+  expect graph.refresh(noon).wake == noon + 2h and graph.get(door) == "closed on 1970-01-01"
+  expect graph.refresh(noon + 2h).wake == noon + 10h and graph.get(door) == "open"
+  expect graph.refresh(noon + 10h).wake == noon + 17h
 }

@@ -1,9 +1,12 @@
 // What a computation is given: the only way for it to read the time and other values.
 
 import bytes { Anywhere, Bytes }
+import time { Date }
+import zone { Zone }
 import ./cells { Cell, Id }
 import ./comparisons
 import ./intervals { Rounding, rounds_to }
+import ./local_time { Hours }
 import ./nodes { Nodes, Trace }
 import ./span { Reading }
 import ./windows { Window }
@@ -89,6 +92,14 @@ pub fn Reader.is_in(edit self, window: Window) -> Bool {
 
   @record(windows.is_in(@time, window))
 }
+
+// Whether the wall clock in `place` is within any of the hours.
+pub fn Reader.is_open(edit self, schedule: [Hours], place: Zone) -> Bool {
+  @record(local_time.is_open(@time, schedule, place))
+}
+
+// Returns the date in `place`. Like `Zone.to_local`, it stops at the ends of the years 0 to 9999.
+pub fn Reader.today(edit self, place: Zone) -> Date { @record(local_time.today(@time, place)) }
 
 // Limits the running computation to the time for which a reading holds, and returns its answer.
 fn Reader.record<T: Owned>(edit self, take reading: Reading<T>) -> T {
