@@ -96,17 +96,25 @@ fn compute_encoded<T: Bytes<Anywhere> + Owned>(
 
 // Has each later refresh keep a value up to date, report its changes and wake for it.
 pub fn Graph.watch<T>(edit self, value: Derived<T>) {
+  require @has(value)
+
   if @watched.has(value.id) { return }
   @watched[value.id] = none
   @pending.add(value.id)
 }
 
 // Turns a value into a helper, as when its label has scrolled out of sight.
-pub fn Graph.unwatch<T>(edit self, value: Derived<T>) {
-  _ = @watched.swap_remove(value.id)
-  _ = @pending.swap_remove(value.id)
-  @timetable.remove(value.id)
+pub fn Graph.unwatch<T>(edit self, value: Derived<T>) { @stop_watching(value.id) }
+
+// Frees a cell, if it's still there. Reading it afterward panics, so before the next read or
+// refresh, also remove the values that would read it, or edit them so that they don't.
+pub fn Graph.remove<T, Kind>(edit self, cell: Cell<T, Kind>) {
+  @stop_watching(cell.id)
+  @reconsider(@reader.nodes.remove(cell.id))
 }
+
+// Whether a cell hasn't been removed.
+pub fn Graph.has<T, Kind>(self, cell: Cell<T, Kind>) -> Bool { @reader.nodes.has(cell.id) }
 
 // Edits an input. Setting it to the value that it has does nothing. Otherwise the last wake time no
 // longer applies, so refresh before you sleep.
@@ -153,4 +161,10 @@ fn Graph.reconsider(edit self, suspects: [Id]) {
 fn Graph.make_pending(edit self, id: Id) {
   @timetable.remove(id)
   @pending.add(id)
+}
+
+fn Graph.stop_watching(edit self, id: Id) {
+  _ = @watched.swap_remove(id)
+  _ = @pending.swap_remove(id)
+  @timetable.remove(id)
 }

@@ -1,3 +1,6 @@
+import runtime
+import sim
+import tasks
 import time { TimeOfDay }
 import zone { Zone }
 
@@ -212,4 +215,73 @@ test "a shop's sign follows its own clock" {
   expect graph.refresh(noon).wake == noon + 2h and graph.get(door) == "closed on 1970-01-01"
   expect graph.refresh(noon + 2h).wake == noon + 10h and graph.get(door) == "open"
   expect graph.refresh(noon + 10h).wake == noon + 17h
+}
+
+fn count_true(edit now: Reader, flags: Input<List<Derived<Bool>>>) -> Int {
+  now.get(flags).count(flag => now.get(flag))
+}
+
+test "values can come and go under a total, in either order" {
+  var graph = Graph.new(noon)
+  flags = graph.input<List<Derived<Bool>>>([])
+  total = graph.derive(count_true(_, flags))
+  soon = graph.derive(is_overdue(_, graph.input(noon + 1h)))
+  past = graph.helper(is_overdue(_, graph.input(noon - 1h)))
+  graph.set(flags, [soon, past])
+  expect graph.refresh(noon).wake == noon + 1h and graph.get(total) == 1
+
+  if each(true, false) { graph.remove(soon) }
+  graph.set(flags, [past])
+  graph.remove(soon)
+  expect graph.refresh(noon) == Update { changed: Set(), wake: none }
+  expect not graph.has(soon) and graph.has(past)
+}
+
+// Returns why a misuse stopped the program.
+fn panic_of(misuse: concurrent fn()) -> Text {
+  sim.allow_panics(1)
+  tasks.isolated(() => misuse()) catch _ { return runtime.last_stop()?.message else "no message" }
+  "no panic"
+}
+
+test "a value that still reads a removed cell panics, and doesn't keep its old answer" {
+  report = panic_of(() => {
+    var graph = Graph.new(noon)
+    deadline = graph.input(noon)
+    _ = graph.derive(is_overdue(_, deadline))
+    graph.refresh(noon)
+    graph.remove(deadline)
+    graph.refresh(noon)
+  })
+
+  expect report.contains("the cell was removed")
+}
+
+fn any_true(edit now: Reader, flags: Input<List<Derived<Bool>>>) -> Bool {
+  now.get(flags).any(flag => now.get(flag))
+}
+
+test "a value that depends on itself panics" {
+  report = panic_of(() => {
+    var graph = Graph.new(noon)
+    flags = graph.input<List<Derived<Bool>>>([])
+    graph.set(flags, [graph.derive(any_true(_, flags))])
+    graph.refresh(noon)
+  })
+
+  expect report.contains("depends on itself")
+}
+
+test "two values can swap which reads which, and that's no cycle" {
+  var graph = Graph.new(noon)
+  a_reads = graph.input<List<Derived<Bool>>>([])
+  b_reads = graph.input<List<Derived<Bool>>>([])
+  a = graph.derive(any_true(_, a_reads))
+  b = graph.derive(any_true(_, b_reads))
+  graph.set(a_reads, [b])
+  graph.refresh(noon)
+
+  graph.set(b_reads, [a])
+  graph.set(a_reads, [graph.helper(is_overdue(_, graph.input(noon)))])
+  expect graph.refresh(noon).changed.keys() == [a.id, b.id] and graph.get(b)
 }

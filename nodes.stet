@@ -40,8 +40,10 @@ pub type Nodes { by_id: Map<Id, Node>, next_id: Int }
 
 pub fn Nodes.new() -> Nodes { Nodes { by_id: Map(), next_id: 0 } }
 
+pub fn Nodes.has(self, id: Id) -> Bool { @by_id.has(id) }
+
 pub fn Nodes.at(self, id: Id) -> edit Node {
-  @by_id.get(id) else panic("the cell isn't in this graph")
+  @by_id.get(id) else panic("the cell was removed, or is from another graph")
 }
 
 pub fn Nodes.add_input(edit self, take value: List<u8>) -> Id { @add(Node { value }) }
@@ -55,6 +57,17 @@ fn Nodes.add(edit self, take node: Node) -> Id {
   @next_id += 1
   @by_id[id] = node
   id
+}
+
+// Removes a node if it's there, and returns the nodes that have become suspect.
+pub fn Nodes.remove(edit self, id: Id) -> List<Id> {
+  if not @has(id) { return [] }
+  suspects = @suspect_readers(id)
+  if @by_id.swap_remove(id)?.formula?.last_run is some(run) {
+    for source, _ in run.reads { @forget_reader(source, id) }
+  }
+
+  suspects
 }
 
 pub fn Nodes.is_current(self, id: Id, time: Moment) -> Bool {
@@ -89,7 +102,7 @@ pub fn Nodes.record_run(
   _ = @at(id).store(value)
   if formula.last_run is some(earlier) {
     for source, _ in earlier.reads {
-      if not run.reads.has(source) { _ = @at(source).readers.swap_remove(id) }
+      if not run.reads.has(source) { @forget_reader(source, id) }
     }
   }
 
@@ -107,6 +120,11 @@ pub fn Nodes.finish_update(edit self, id: Id, take formula: Formula) {
   node.span = span
   node.is_suspect = false
   node.formula = formula
+}
+
+// The source may have been removed since it was read.
+fn Nodes.forget_reader(edit self, source: Id, reader: Id) {
+  if edit @by_id.get(source) is some(node) { _ = node.readers.swap_remove(reader) }
 }
 
 // Makes all that depends on a node suspect, and returns those that weren't already.

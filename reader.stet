@@ -139,6 +139,7 @@ internal fn Reader.update(edit self, id: Id) {
 fn Reader.would_repeat(edit self, run: Trace) -> Bool {
   if not run.span.has(@time) { return false }
   for source, version in run.reads {
+    if not @nodes.has(source) { return false }
     @update(source)
     if @nodes.at(source).version != version { return false }
   }
