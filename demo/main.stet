@@ -17,6 +17,7 @@ fn message_age(edit now: Reader, posted: Moment) -> Text {
   "{now.since(posted, 1h).with_noun("hour", "hours")} ago"
 }
 
+// allow(may-not-terminate): No value on the board reads itself.
 fn is_overdue(edit now: Reader, deadline: Input<Moment>) -> Bool {
   now.has_reached(now.get(deadline))
 }
