@@ -202,19 +202,38 @@ test "a cursor blinks only while it has the focus" {
   expect graph.refresh(noon + 700ms).wake is none
 }
 
-fn sign(edit now: Reader, hours: Input<(TimeOfDay, TimeOfDay)>, place: Zone) -> Text {
-  (opens, closes) = now.get(hours)
-  is_open = now.is_open([Hours { days: weekdays, opens, closes }], place)
-  if is_open { "open" } else { "closed on {now.today(place)}" }
+fn sign(edit now: Reader, schedule: Input<List<Hours>>, place: Zone) -> Text {
+  if now.is_open(now.get(schedule), place) { "open" } else { "closed on {now.today(place)}" }
 }
 
 test "a shop's sign follows its own clock" {
   var graph = Graph.new(noon)
-  hours = graph.input((try TimeOfDay.of(9, 0, 0), try TimeOfDay.of(17, 0, 0)))
-  door = graph.derive(sign(_, hours, try zone.parse_posix("EST5")))
+  hours = Hours {
+    days: weekdays,
+    opens: try TimeOfDay.of(9, 0, 0),
+    closes: try TimeOfDay.of(17, 0, 0),
+  }
+
+  schedule = graph.input<List<Hours>>([hours])
+  door = graph.derive(sign(_, schedule, try zone.parse_posix("EST5")))
   expect graph.refresh(noon).wake == noon + 2h and graph.get(door) == "closed on 1970-01-01"
   expect graph.refresh(noon + 2h).wake == noon + 10h and graph.get(door) == "open"
   expect graph.refresh(noon + 10h).wake == noon + 17h
+
+  graph.set(schedule, [Hours { ..hours, closes: try TimeOfDay.of(20, 0, 0) }])
+  expect graph.refresh(noon + 10h).wake == noon + 13h and graph.get(door) == "open"
+}
+
+fn is_down(edit now: Reader, maintenance: Input<Window>) -> Bool { now.is_in(now.get(maintenance)) }
+
+test "a window can be edited" {
+  var graph = Graph.new(noon)
+  maintenance = graph.input(Window { start: noon + 1h, length: 10m, period: 24h })
+  down = graph.derive(is_down(_, maintenance))
+  expect graph.refresh(noon).wake == noon + 1h and not graph.get(down)
+
+  graph.set(maintenance, Window { start: noon, length: 10m, period: 24h })
+  expect graph.refresh(noon).wake == noon + 10m and graph.get(down)
 }
 
 fn count_true(edit now: Reader, flags: Input<List<Derived<Bool>>>) -> Int {

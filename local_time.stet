@@ -2,6 +2,7 @@
 // just a rounded interval and weekly hours are just windows. So each span ends, at the latest, when
 // the clocks change.
 
+import bytes { Bytes }
 import time { Date, TimeOfDay }
 import zone { Zone }
 import ./intervals
@@ -19,6 +20,8 @@ pub const weekdays: List<Weekday> = [:monday, :tuesday, :wednesday, :thursday, :
 // Open on each of `days`, from `opens` until just before `closes`. If `closes` isn't later than
 // `opens`, it's on the next day.
 pub data Hours { days: List<Weekday>, opens: TimeOfDay, closes: TimeOfDay }
+
+Hours is Bytes
 
 pub fn today(now: Moment, place: Zone) -> Reading<Date> {
   offset = offset_at(now, place)

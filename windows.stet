@@ -1,12 +1,15 @@
 // Windows that open again and again at a fixed period. Each span runs from the window's last
 // opening or closing up to its next.
 
+import bytes { Bytes }
 import ./span { Reading, Span, always }
 
 // Opens at `start`, and at every whole number of periods before and after it. It's open from then
 // until just before `length` has passed, so one that's as long as its period never closes.
 pub data Window { start: Moment, length: Duration, period: Duration }
   where length >= 0s and period > 0s
+
+Window is Bytes
 
 pub spec fn Window.is_open_at(self, micros: Int) -> Bool {
   (micros - @start.micros()).floor_mod(@period.micros()) < @length.micros()
