@@ -10,3 +10,16 @@
 4. When a watched value changes, the next refresh tells me.
 5. I'm never kept spinning: the wake time is later than the time that I supplied.
 6. A value is computed again only when an answer that it got from the clock has expired, or a value that it read has changed.
+
+## Other rules
+- A wakeup comes when an answer from the clock expires, even if the value that's computed from it turns out the same.
+- `is_open` and `today` also expire whenever the zone's clocks change, and `is_open` can at the end of one stretch of hours that runs into another.
+- Windows and hours include their opening and leave out their closing. A window of no length never opens, and one that's at least as long as its period never closes.
+- Hours that close at or before their opening time run into the next day, so 00:00 to 00:00 is a whole day.
+- Hours follow the wall clock: those that a clock change skips don't happen, and those that it repeats happen twice.
+- Rounding down goes toward the lower number even below zero, and rounding to the nearest takes a half up.
+- A newly watched value is reported as changed by the next refresh. A value that changed and changed back between two refreshes may be too.
+- Changed values are listed in the order that they were made.
+- Two values count as the same only if they encode the same, so reordering a Map or a Set is an edit.
+- Removing or unwatching twice does nothing more. Setting or watching a removed cell panics.
+- `today` stops at the ends of the years 0 to 9999.
