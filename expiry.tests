@@ -81,6 +81,22 @@ test "a branch that's no longer taken isn't run" {
   expect graph.get(guarded) is none
 }
 
+fn pace(edit now: Reader, deadline: Moment) -> Int { 60 / now.until(deadline, 1m) }
+
+fn pace_if_early(edit now: Reader, deadline: Moment, per_minute: Derived<Int>) -> Int? {
+  if now.is_before(deadline) { now.get(per_minute) } else { none }
+}
+
+test "a branch that the clock has turned away from isn't run" {
+  var graph = Graph.new(noon)
+  guarded = graph.derive(pace_if_early(_, noon + 3m, graph.helper(pace(_, noon + 3m))))
+  expect graph.refresh(noon).wake == noon + 1m and graph.get(guarded) == 20
+
+  // The helper would divide by zero now.
+  expect graph.refresh(noon + 3m).wake is none and graph.get(guarded) is none
+  expect graph.refresh(noon + 1m).wake == noon + 2m and graph.get(guarded) == 30
+}
+
 fn listed(edit now: Reader, names: Input<Set<Text>>) -> Text { now.get(names).keys().join(" ") }
 
 test "an edit counts even if == can't see it" {
@@ -222,6 +238,31 @@ test "a shop's sign follows its own clock" {
 
   graph.set(schedule, [Hours { ..hours, closes: try TimeOfDay.of(20, 0, 0) }])
   expect graph.refresh(noon + 10h).wake == noon + 13h and graph.get(door) == "open"
+}
+
+fn is_open_in(edit now: Reader, hours: Hours, place: Zone) -> Bool { now.is_open([hours], place) }
+fn date_in(edit now: Reader, place: Zone) -> Text { "{now.today(place)}" }
+
+test "a shop shuts again when the clock goes back to before it opened" {
+  var graph = Graph.new(noon)
+  hours = Hours {
+    days: weekdays,
+    opens: try TimeOfDay.of(9, 0, 0),
+    closes: try TimeOfDay.of(17, 0, 0),
+  }
+
+  door = graph.derive(is_open_in(_, hours, try zone.parse_posix("EST5")))
+  expect graph.refresh(noon + 10h).wake == noon + 26h and not graph.get(door)
+  expect graph.refresh(noon + 10h - 1us).wake == noon + 10h and graph.get(door)
+  expect graph.refresh(noon + 2h).changed.is_empty()
+  expect graph.refresh(noon + 2h - 1us).wake == noon + 2h and not graph.get(door)
+}
+
+test "the date goes back when the clock goes back over midnight" {
+  var graph = Graph.new(noon)
+  date = graph.derive(date_in(_, try zone.parse_posix("EST5")))
+  expect graph.refresh(noon + 17h).wake == noon + 41h and graph.get(date) == "1970-01-02"
+  expect graph.refresh(noon + 17h - 1us).wake == noon + 17h and graph.get(date) == "1970-01-01"
 }
 
 fn is_down(edit now: Reader, maintenance: Input<Window>) -> Bool { now.is_in(now.get(maintenance)) }
