@@ -297,6 +297,23 @@ test "values can come and go under a total, in either order" {
   expect not graph.has(soon) and graph.has(past)
 }
 
+test "an input can still be edited after a value that read it is removed" {
+  var graph = Graph.new(noon)
+  deadline = graph.input(noon + 1h)
+  gone = graph.derive(is_overdue(_, deadline))
+  kept = graph.derive(is_overdue(_, deadline))
+  graph.refresh(noon)
+  graph.remove(gone)
+  graph.set(deadline, noon)
+  expect graph.refresh(noon) == Update { changed: Set.of([kept.id]), wake: none }
+}
+
+test "a value that's removed before its first refresh is never reported" {
+  var graph = Graph.new(noon)
+  graph.remove(graph.derive(is_overdue(_, graph.input(noon + 1h))))
+  expect graph.refresh(noon) == Update { changed: Set(), wake: none }
+}
+
 // Returns why a misuse stopped the program.
 fn panic_of(misuse: concurrent fn()) -> Text {
   sim.allow_panics(1)
@@ -312,6 +329,28 @@ test "a value that still reads a removed cell panics, and doesn't keep its old a
     graph.refresh(noon)
     graph.remove(deadline)
     graph.refresh(noon)
+  })
+
+  expect report.contains("the cell was removed")
+}
+
+test "watching a removed value panics at once" {
+  report = panic_of(() => {
+    var graph = Graph.new(noon)
+    overdue = graph.helper(is_overdue(_, graph.input(noon)))
+    graph.remove(overdue)
+    graph.watch(overdue)
+  })
+
+  expect report == ""  // A broken `require` has no message.
+}
+
+test "setting a removed input panics" {
+  report = panic_of(() => {
+    var graph = Graph.new(noon)
+    deadline = graph.input(noon)
+    graph.remove(deadline)
+    graph.set(deadline, noon + 1h)
   })
 
   expect report.contains("the cell was removed")

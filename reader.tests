@@ -64,3 +64,19 @@ test "nothing is computed for an edit that changes nothing, or a helper that nob
   graph.refresh(noon)
   expect graph.get(runs) == 1
 }
+
+fn read_if_there(edit now: Reader, number: Input<Int>) -> Int? {
+  if now.nodes.has(number.id) { now.get(number) } else { none }
+}
+
+// A user's computation would read the cell again and panic. That has to happen in the computation,
+// so that the panic shows who read it.
+test "a value is computed again when a cell that it read is removed" {
+  var graph = Graph.new(noon)
+  number = graph.input(7)
+  echo = graph.derive(read_if_there(_, number))
+  expect graph.refresh(noon).has_changed(echo) and graph.get(echo) == 7
+
+  graph.remove(number)
+  expect graph.refresh(noon).has_changed(echo) and graph.get(echo) is none
+}
