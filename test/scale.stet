@@ -84,6 +84,6 @@ fn run_total() {
 fn main() {
   run_labels()
   run_chain(count, is_watched: true)
-  run_chain(10_000, is_watched: false)
+  run_chain(count, is_watched: false)
   run_total()
 }
