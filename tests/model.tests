@@ -1,8 +1,11 @@
 // Runs generated graphs beside a model that keeps nothing and computes every value afresh. Times
 // are a few microseconds from 1970, so the model can find the wake time by trying each one in turn.
+// That year began at midnight between a Wednesday and a Thursday, when the local readings turn too.
 
-import expiry { Derived, Graph, Input, Reader, Rounding, Window }
+import expiry { Derived, Graph, Hours, Input, Reader, Rounding, Window }
 import random
+import time { TimeOfDay }
+import zone { Zone }
 
 const input_count = 3
 const value_count = 7
@@ -14,6 +17,16 @@ const reach = 12
 const longest_period = 9
 const horizon = reach + longest_period + 1
 
+const hour = 3_600_000_000
+const day = 24 * hour
+const week = 7 * day
+
+// Returns the times from `time` on at which a reading may be the first to change. The local ones do
+// beyond the horizon, as Thursday's first hour ends, as Friday begins and on the next Wednesday.
+fn times_from(time: Int) -> List<Int> {
+  List.filled_by(horizon + 1 - time, i => time + i) + [hour, day, week - hour]
+}
+
 type Term =
   | number(Int)
   | input(Int)
@@ -23,6 +36,9 @@ type Term =
   | since(Int, Int, Rounding)
   | until(Int, Int, Rounding)
   | is_in(Int, Int, Int)
+  | is_first_hour  // Of a Thursday.
+  | is_last_hour   // Of a Wednesday.
+  | weekday
   | sum(Term, Term)
   | if_odd(Term, Term, Term)
 
@@ -31,7 +47,7 @@ fn random_term(edit rng: random.Rng, position: Int, depth: Int) -> Term {
   anchor = rng.below(2 * reach + 1) - reach
   period = 1 + rng.below(longest_period)
   rounding = Rounding.all[rng.below(3)]
-  match rng.below(if depth == 0 { 11 } else { 20 }) {
+  match rng.below(if depth == 0 { 12 } else { 22 }) {
     0 => :number(anchor)
     1 => :has_reached(rng.below(input_count))
     2 => :is_after(anchor)
@@ -40,7 +56,8 @@ fn random_term(edit rng: random.Rng, position: Int, depth: Int) -> Term {
     5 => :is_in(anchor, rng.below(period + 2), period)
     6..=8 if position > 0 => :value(rng.below(position))
     6..=10 => :input(rng.below(input_count))
-    11..=12 =>
+    11 => [Term.is_first_hour, :is_last_hour, :weekday][rng.below(3)]
+    12..=13 =>
       :sum(random_term(edit rng, position, depth - 1), random_term(edit rng, position, depth - 1))
     else => :if_odd(
       random_term(edit rng, position, depth - 1),
@@ -56,6 +73,8 @@ data Cells { inputs: List<Input<Int>>, values: List<Derived<Int>> }
 
 fn at(micros: Int) -> Moment { Moment.epoch() + micros * 1us }
 
+fn on_the_hour(hours: Int) -> TimeOfDay { TimeOfDay.of(hours, 0, 0) else panic("it's in range") }
+
 fn compute(edit now: Reader, term: Term, cells: Cells) -> Int {
   match term {
     :number(n) => n
@@ -68,6 +87,15 @@ fn compute(edit now: Reader, term: Term, cells: Cells) -> Int {
     :is_in(anchor, length, period) => {
       Int(now.is_in(Window { start: at(anchor), length: length * 1us, period: period * 1us }))
     }
+    :is_first_hour => {
+      hours = Hours { days: [:thursday], opens: on_the_hour(0), closes: on_the_hour(1) }
+      Int(now.is_open([hours], Zone.new_utc()))
+    }
+    :is_last_hour => {
+      hours = Hours { days: [:wednesday], opens: on_the_hour(23), closes: on_the_hour(0) }
+      Int(now.is_open([hours], Zone.new_utc()))
+    }
+    :weekday => now.today(Zone.new_utc()).weekday()
     :sum(a, b) => compute(edit now, a, cells) + compute(edit now, b, cells)
     :if_odd(test, a, b) => {
       if compute(edit now, test, cells) % 2 != 0 {
@@ -114,6 +142,9 @@ fn Model.evaluate(self, term: Term, time: Int, edit answers: List<Int>) -> Int {
     :since(anchor, unit, rounding) => rounded(time - anchor, unit, rounding)
     :until(anchor, unit, rounding) => rounded(anchor - time, unit, rounding)
     :is_in(anchor, length, period) => Int((time - anchor).floor_mod(period) < length)
+    :is_first_hour => Int(time.floor_mod(week) < hour)
+    :is_last_hour => Int(time.floor_mod(week) >= week - hour)
+    :weekday => (time.floor_div(day) + 3).floor_mod(7) + 1
   }
 
   answers.push(answer)
@@ -129,7 +160,7 @@ fn Model.value(self, position: Int, time: Int) -> Int {
 fn Model.expiry(self, position: Int, time: Int) -> Moment? {
   var answers = List<Int>()
   _ = @evaluate(@terms[position], time, edit answers)
-  for later in time + 1..=horizon {
+  for later in times_from(time + 1) {
     var later_answers = List<Int>()
     _ = @evaluate(@terms[position], later, edit later_answers)
     if later_answers != answers { return at(later) }
@@ -186,7 +217,8 @@ fn Pair.refresh(edit self, time: Int) {
     }
 
     @shown[position] = fresh
-    for later in time..(update.wake?.micros() else horizon + 1) {
+    for later in times_from(time) {
+      if update.wake is some(wake) and at(later) >= wake { break }
       expect @model.value(position, later) == fresh
     }
   }
