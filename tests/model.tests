@@ -7,6 +7,7 @@ import random
 import time { TimeOfDay }
 import zone { Zone }
 
+// A graph starts with these, and they then come and go.
 const input_count = 3
 const value_count = 7
 
@@ -41,28 +42,32 @@ type Term =
   | weekday
   | sum(Term, Term)
   | if_odd(Term, Term, Term)
+  | trap  // It panics, which shows if a branch is run when it isn't taken.
 
-// Makes a term that reads only the values before `position`.
-fn random_term(edit rng: random.Rng, position: Int, depth: Int) -> Term {
+// Makes a term that reads only the inputs and values at these positions.
+fn random_term(edit rng: random.Rng, inputs: [Int], values: [Int], depth: Int) -> Term {
+  input = rng.choice(inputs) else panic("a removed input is replaced")
   anchor = rng.below(2 * reach + 1) - reach
   period = 1 + rng.below(longest_period)
   rounding = Rounding.all[rng.below(3)]
   match rng.below(if depth == 0 { 12 } else { 22 }) {
     0 => :number(anchor)
-    1 => :has_reached(rng.below(input_count))
+    1 => :has_reached(input)
     2 => :is_after(anchor)
     3 => :since(anchor, period, rounding)
     4 => :until(anchor, period, rounding)
     5 => :is_in(anchor, rng.below(period + 2), period)
-    6..=8 if position > 0 => :value(rng.below(position))
-    6..=10 => :input(rng.below(input_count))
+    6..=8 if rng.choice(values) is some(value) => :value(value)
+    6..=10 => :input(input)
     11 => [Term.is_first_hour, :is_last_hour, :weekday][rng.below(3)]
-    12..=13 =>
-      :sum(random_term(edit rng, position, depth - 1), random_term(edit rng, position, depth - 1))
+    12..=13 => :sum(
+      random_term(edit rng, inputs, values, depth - 1),
+      random_term(edit rng, inputs, values, depth - 1),
+    )
     else => :if_odd(
-      random_term(edit rng, position, depth - 1),
-      random_term(edit rng, position, depth - 1),
-      random_term(edit rng, position, depth - 1),
+      random_term(edit rng, inputs, values, depth - 1),
+      random_term(edit rng, inputs, values, depth - 1),
+      if rng.below(4) == 0 { :trap } else { random_term(edit rng, inputs, values, depth - 1) },
     )
   }
 }
@@ -104,12 +109,14 @@ fn compute(edit now: Reader, term: Term, cells: Cells) -> Int {
         compute(edit now, b, cells)
       }
     }
+    :trap => panic("a branch that isn't taken was run")
   }
 }
 
 // The model.
 
-data Model { inputs: List<Int>, terms: List<Term> }
+// The cells that haven't been removed, by their positions in Cells.
+data Model { inputs: Map<Int, Int> = Map(), terms: Map<Int, Term> = Map() }
 
 fn rounded(length: Int, unit: Int, rounding: Rounding) -> Int {
   units = F64(length) / F64(unit)
@@ -122,22 +129,27 @@ fn rounded(length: Int, unit: Int, rounding: Rounding) -> Int {
   whole.to_int() else panic("it's small")
 }
 
-// Evaluates a term, and adds each answer that it gets from the clock to `answers`.
-fn Model.evaluate(self, term: Term, time: Int, edit answers: List<Int>) -> Int {
+// Evaluates a term, and adds each answer that it gets from the clock to `answers`. Returns none if
+// it reaches a trap or a removed cell.
+fn Model.evaluate(self, term: Term, time: Int, edit answers: List<Int>) -> Int? {
   answer = match term {
     :number(n) => return n
-    :input(i) => return @inputs[i]
-    :value(i) => return @evaluate(@terms[i], time, edit answers)
-    :sum(a, b) => return @evaluate(a, time, edit answers) + @evaluate(b, time, edit answers)
+    :input(i) => return @inputs.get(i)
+    :value(i) => return @evaluate(try @terms.get(i), time, edit answers)
+    :sum(a, b) => {
+      first = try @evaluate(a, time, edit answers)
+      return first + try @evaluate(b, time, edit answers)
+    }
     :if_odd(test, a, b) => {
-      is_odd = @evaluate(test, time, edit answers) % 2 != 0
+      is_odd = (try @evaluate(test, time, edit answers)) % 2 != 0
       return if is_odd {
         @evaluate(a, time, edit answers)
       } else {
         @evaluate(b, time, edit answers)
       }
     }
-    :has_reached(i) => Int(time >= @inputs[i])
+    :trap => return none
+    :has_reached(i) => Int(time >= try @inputs.get(i))
     :is_after(anchor) => Int(time > anchor)
     :since(anchor, unit, rounding) => rounded(time - anchor, unit, rounding)
     :until(anchor, unit, rounding) => rounded(anchor - time, unit, rounding)
@@ -151,7 +163,7 @@ fn Model.evaluate(self, term: Term, time: Int, edit answers: List<Int>) -> Int {
   answer
 }
 
-fn Model.value(self, position: Int, time: Int) -> Int {
+fn Model.value(self, position: Int, time: Int) -> Int? {
   var answers = List<Int>()
   @evaluate(@terms[position], time, edit answers)
 }
@@ -169,48 +181,92 @@ fn Model.expiry(self, position: Int, time: Int) -> Moment? {
   none
 }
 
-// The two together.
+// The two together. The graph is never asked for a value that the model says would panic, so any
+// panic is the graph's fault.
 
 type Pair {
   graph: Graph,
-  cells: Cells,
-  model: Model,
+  cells: Cells = Cells { inputs: [], values: [] },
+  model: Model = Model {},
   time: Int = 0,
 
   // Each watched value, with what a program that follows the updates would be showing for it.
-  shown: Map<Int, Int?>,
+  shown: Map<Int, Int?> = Map(),
 
   // The values that some edit since the last refresh has made differ from what's shown.
   disturbed: Set<Int> = Set(),
 }
 
 fn Pair.new(edit rng: random.Rng) -> Pair {
-  var graph = Graph.new(at(0)), shown = Map<Int, Int?>()
-  var model = Model { inputs: List.filled(input_count, 0), terms: [] }
-  var cells = Cells { inputs: model.inputs.map(value => graph.input(value)), values: [] }
-  for position in 0..value_count {
-    term = random_term(edit rng, position, rng.below(3))
-    is_watched = rng.below(3) == 0
-    if is_watched { shown[position] = none }
-    formula = compute(_, term, cells)
-    cells.values.push(if is_watched { graph.derive(formula) } else { graph.helper(formula) })
-    model.terms.push(term)
+  var pair = Pair { graph: Graph.new(at(0)) }
+  for _ in 0..input_count { pair.add_input(0) }
+  for _ in 0..value_count { pair.add_value(edit rng) }
+  pair
+}
+
+fn Pair.add_input(edit self, number: Int) {
+  @model.inputs[@cells.inputs.size] = number
+  @cells.inputs.push(@graph.input(number))
+}
+
+fn Pair.add_value(edit self, edit rng: random.Rng) {
+  position = @cells.values.size
+  term = random_term(edit rng, @model.inputs.keys(), @model.terms.keys(), rng.below(3))
+  is_watched = rng.below(3) == 0
+  if is_watched { @shown[position] = none }
+  formula = compute(_, term, @cells)
+  @cells.values.push(if is_watched { @graph.derive(formula) } else { @graph.helper(formula) })
+  @model.terms[position] = term
+}
+
+// Removes a cell that others may still read, and adds one in its place unless it was gone already.
+fn Pair.remove_any(edit self, edit rng: random.Rng) {
+  if rng.below(6) == 0 {
+    position = rng.below(@cells.inputs.size)
+    @graph.remove(@cells.inputs[position])
+    _ = @model.inputs.swap_remove(position)
+    if @model.inputs.size < input_count { @add_input(0) }
+  } else {
+    position = rng.below(@cells.values.size)
+    @graph.remove(@cells.values[position])
+    _ = @model.terms.swap_remove(position)
+    _ = @shown.swap_remove(position)
+    if @model.terms.size < value_count { @add_value(edit rng) }
   }
 
-  Pair { graph, cells, model, shown }
+  for position, cell in @cells.inputs { expect @graph.has(cell) == @model.inputs.has(position) }
+  for position, cell in @cells.values { expect @graph.has(cell) == @model.terms.has(position) }
+}
+
+fn Pair.set(edit self, position: Int, number: Int) {
+  @graph.set(@cells.inputs[position], number)
+  @model.inputs[position] = number
+  for watched, shown in @shown {
+    if shown != @model.value(watched, @time) { @disturbed.add(watched) }
+  }
+}
+
+fn Pair.unwatch(edit self, position: Int) {
+  @graph.unwatch(@cells.values[position])
+  _ = @shown.swap_remove(position)
 }
 
 fn Pair.refresh(edit self, time: Int) {
+  for position in @shown.keys() {
+    if @model.value(position, time) is none { @unwatch(position) }
+  }
+
   update = @graph.refresh(at(time))
   @time = time
+  expect update.changed.keys().is_sorted()
   for position, cell in @cells.values {
-    fresh = @model.value(position, time)
     if not @shown.has(position) {
       expect not update.has_changed(cell)
       continue
     }
 
     // A change that was undone may be reported too, since the value may have been read in between.
+    fresh = @model.value(position, time)
     has_changed = @shown[position] != fresh
     if has_changed or not @disturbed.has(position) {
       expect update.has_changed(cell) == has_changed
@@ -229,29 +285,22 @@ fn Pair.refresh(edit self, time: Int) {
 
 fn Pair.take_step(edit self, edit rng: random.Rng) {
   number = rng.below(2 * reach + 1) - reach
-  position = rng.below(value_count)
+  input = @model.inputs.key_at(rng.below(@model.inputs.size))
+  position = @model.terms.key_at(rng.below(@model.terms.size))
   cell = @cells.values[position]
-  match rng.below(12) {
-    0..=1 => @refresh(number)
-    2..=3 => @refresh((@time + rng.below(3) - 1).clamp(-reach, reach))
-    4..=5 => {
-      input = rng.below(input_count)
-      @graph.set(@cells.inputs[input], number)
-      @model.inputs[input] = number
-      for watched, shown in @shown {
-        if shown != @model.value(watched, @time) { @disturbed.add(watched) }
-      }
-    }
-    6..=7 => expect @graph.get(cell) == @model.value(position, @time)
-    8 => expect @graph.expiry(cell) == @model.expiry(position, @time)
-    9 => {
+  fresh = @model.value(position, @time)
+  match rng.below(26) {
+    0..=3 => @refresh(number)
+    4..=7 => @refresh((@time + rng.below(3) - 1).clamp(-reach, reach))
+    8..=11 => @set(input, number)
+    12..=15 => if fresh is not none { expect @graph.get(cell) == fresh }
+    16..=17 => if fresh is not none { expect @graph.expiry(cell) == @model.expiry(position, @time) }
+    18..=21 => {
       @graph.watch(cell)
       if not @shown.has(position) { @shown[position] = none }
     }
-    else => {
-      @graph.unwatch(cell)
-      _ = @shown.swap_remove(position)
-    }
+    22..=24 => @unwatch(position)
+    else => @remove_any(edit rng)
   }
 }
 
