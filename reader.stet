@@ -124,21 +124,23 @@ internal fn Reader.get_unrecorded<T: Bytes<Anywhere> + Owned, Kind>(
 internal fn Reader.update(edit self, id: Id) {
   if @nodes.is_current(id, @time) { return }
 
-  var formula = @nodes.begin_update(id)
-  if not (formula.last_run is some(run) and @would_repeat(run)) {
+  formula = @nodes.begin_update(id)
+  if not @would_repeat(id) {
     outer = replace(edit @run, Trace {})
-    value = formula.compute(edit self)
-    @nodes.record_run(id, edit formula, value, replace(edit @run, outer))
+    value = formula(edit self)
+    @nodes.record_run(id, value, replace(edit @run, outer))
   }
 
   @nodes.finish_update(id, formula)
 }
 
-// Whether a run would get all the same answers now. The order matters: after the first difference,
-// the later reads may be in a branch that's no longer taken, and mustn't be computed.
-fn Reader.would_repeat(edit self, run: Trace) -> Bool {
+// Whether a node's last run would get all the same answers now. The order matters: after the first
+// difference, the later reads may be in a branch that's no longer taken, and mustn't be computed.
+fn Reader.would_repeat(edit self, id: Id) -> Bool {
+  run = @nodes.at(id).last_run else return false
   if not run.span.has(@time) { return false }
-  for source, version in run.reads {
+  for position in 0..run.reads.size {
+    (source, version) = @nodes.at(id).read_at(position)
     if not @nodes.has(source) { return false }
     @update(source)
     if @nodes.at(source).version != version { return false }
