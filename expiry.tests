@@ -356,6 +356,18 @@ test "setting a removed input panics" {
   expect report.contains("the cell was removed")
 }
 
+test "an input from another graph can't overwrite a derived value that has its id" {
+  has_run = each(true, false)
+  report = panic_of(() => {
+    var graph = Graph.new(noon), other = Graph.new(noon)
+    _ = graph.derive(minutes_left(_, noon))
+    if has_run { graph.refresh(noon) }
+    graph.set(other.input(0), 5)
+  })
+
+  expect report.contains("a derived value can't be set")
+}
+
 fn any_true(edit now: Reader, flags: Input<List<Derived<Bool>>>) -> Bool {
   now.get(flags).any(flag => now.get(flag))
 }

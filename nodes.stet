@@ -39,6 +39,9 @@ pub type Node {
 
 pub type Nodes { by_id: Map<Id, Node>, next_id: Int }
 
+// A derived value is suspect until it has run.
+pub fn Node.is_input(self) -> Bool { @last_run is none and not @is_suspect }
+
 // Returns one of the reads that a node's last run made.
 pub fn Node.read_at(self, position: Int) -> (Id, Version) {
   run = @last_run else panic("the node has never run")
@@ -84,7 +87,9 @@ pub fn Nodes.is_current(self, id: Id, time: Moment) -> Bool {
 
 // Edits an input, and returns the nodes that have become suspect.
 pub fn Nodes.set(edit self, id: Id, take value: List<u8>) -> List<Id> {
-  if @at(id).value == value { return [] }
+  node = @at(id)
+  if not node.is_input() { panic("a derived value can't be set") }
+  if node.value == value { return [] }
   @by_id[id].store(value)
   suspect_readers(edit @by_id, id)
 }
