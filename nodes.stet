@@ -1,9 +1,8 @@
 // Stores the values of a graph, and tracks which of them can still be trusted.
 //
-// A node is current if it isn't suspect and its span has the time. These hold between calls:
-// - If a node isn't suspect, none of the nodes that it read is suspect, has changed since, or has
-//   a span that doesn't cover its own.
-// - A node's `readers` are exactly the nodes whose last run read it.
+// A node is current if it isn't suspect and its span has the time.
+
+part proofs/nodes
 
 import ./cells { Id }
 import ./reader { Reader }
@@ -30,14 +29,62 @@ pub type Node {
   pub readonly span: Span = always,
 
   pub readonly last_run: Trace? = none,
-  is_suspect: Bool = false,
+  pub readonly is_suspect: Bool = false,
   readers: Set<Id> = Set(),
 
   // An input has none, and nor does a derived value while it's being updated.
   formula: Formula? = none,
 }
 
-pub type Nodes { by_id: Map<Id, Node>, next_id: Int }
+pub type Nodes { pub readonly by_id: Map<Id, Node>, next_id: Int }
+  claim every _, node in @by_id { node.is_suspect or node.is_up_to_date(@by_id) }
+  claim is_linked(@by_id)
+
+  // A new node can't be mistaken for a removed one.
+  claim every id, _ in @by_id { Int(id) < @next_id }
+  claim every _, node in @by_id {
+    every source: Id {
+      if node.has_read(source) { Int(source) < @next_id }
+    }
+  }
+
+pub spec fn Node.has_read(self, source: Id) -> Bool {
+  @last_run is some(run) and run.reads.has(source)
+}
+
+// Whether none of the nodes that this one read is suspect or has changed since, and its span is
+// within theirs and its own readings'. It mustn't end sooner than all of those do, either.
+pub spec fn Node.is_up_to_date(self, by_id: Map<Id, Node>) -> Bool {
+  opaque
+  run = @last_run else return @span == always
+  run.span.covers(@span)
+    and (every id, version in run.reads {
+      by_id.get(id) is some(source)
+        and not source.is_suspect
+        and source.version == version
+        and source.span.covers(@span)
+    })
+    and (@span.last == run.span.last
+      or any id, _ in run.reads { by_id.get(id)?.span.last == @span.last })
+}
+
+// Whether each node's `readers` are exactly the nodes whose last run read it.
+spec fn is_linked(by_id: Map<Id, Node>) -> Bool {
+  every id, node in by_id {
+    every reader: Id {
+      node.readers.has(reader) == (by_id.get(reader) is some(other) and other.has_read(id))
+    }
+  }
+}
+
+// Whether two nodes differ in no more than their readers and whether they're suspect.
+pub spec fn Node.has_result_of(self, other: Node) -> Bool {
+  @value == other.value
+    and @version == other.version
+    and @span == other.span
+    and identical(@last_run, other.last_run)
+    and (@formula is none) == (other.formula is none)
+}
 
 // A derived value is suspect until it has run.
 pub fn Node.is_input(self) -> Bool { @last_run is none and not @is_suspect }
@@ -63,20 +110,23 @@ pub fn Nodes.add_derived(edit self, take formula: Formula) -> Id {
 }
 
 fn Nodes.add(edit self, take node: Node) -> Id {
+  proved require node.last_run is none and node.readers.is_empty() and node.span == always
+
   id = Id(@next_id)
   @next_id += 1
   @by_id[id] = node
+  proof sources_are_trusted(old @by_id)
+  proof others_stay_up_to_date(old @by_id, @by_id, id)
   id
 }
 
 // Removes a node if it's there, and returns the nodes that have become suspect.
 pub fn Nodes.remove(edit self, id: Id) -> List<Id> {
   if not @has(id) { return [] }
+  proof sources_are_trusted(@by_id)
   suspects = suspect_readers(edit @by_id, id)
-  if @by_id.swap_remove(id)?.last_run is some(run) {
-    for source, _ in run.reads { forget_reader(edit @by_id, source, id) }
-  }
-
+  if @by_id.swap_remove(id)?.last_run is some(run) { unlink(edit @by_id, id, run, kept: Trace {}) }
+  proof others_stay_up_to_date(old @by_id, @by_id, id)
   suspects
 }
 
@@ -90,60 +140,193 @@ pub fn Nodes.set(edit self, id: Id, take value: List<u8>) -> List<Id> {
   node = @at(id)
   if not node.is_input() { panic("a derived value can't be set") }
   if node.value == value { return [] }
+  proof sources_are_trusted(@by_id)
   @by_id[id].store(value)
-  suspect_readers(edit @by_id, id)
+  suspects = suspect_readers(edit @by_id, id)
+  proof others_stay_up_to_date(old @by_id, @by_id, id)
+  suspects
 }
 
 // Lends out a node's formula until `finish_update`.
 pub fn Nodes.begin_update(edit self, id: Id) -> Formula {
+  proof sources_are_trusted(@by_id)
   edit node = @by_id[id]
   formula = node.formula.take() else panic("a derived value depends on itself")
 
   // The node's readers have expired too, but the clock could return to their spans. By then this
   // node may read other inputs, and an edit to its old ones would no longer reach them.
   if not replace(edit node.is_suspect, true) { _ = suspect_readers(edit @by_id, id) }
+  proof others_stay_up_to_date(old @by_id, @by_id, id)
   formula
 }
 
 // Keeps the outcome of a new run of a formula that's been lent out.
 pub fn Nodes.record_run(edit self, id: Id, take value: List<u8>, take run: Trace) {
-  if @by_id[id].last_run.take() is some(earlier) {
-    for source, _ in earlier.reads {
-      if not run.reads.has(source) { forget_reader(edit @by_id, source, id) }
-    }
-  }
+  require @at(id).is_suspect
 
-  for source, _ in run.reads { @by_id[source].readers.add(id) }
+  proof sources_are_trusted(@by_id)
+  if @by_id[id].last_run.take() is some(earlier) { unlink(edit @by_id, id, earlier, kept: run) }
+  link(edit @by_id, id, run)
   edit node = @by_id[id]
   node.store(value)
   node.last_run = run
+  proof others_stay_up_to_date(old @by_id, @by_id, id)
 }
 
 // Takes the formula back, once everything that its last run read is current.
 pub fn Nodes.finish_update(edit self, id: Id, take formula: Formula) {
+  require @at(id).is_suspect
+
+  proof sources_are_trusted(@by_id)
   run = @at(id).last_run else panic("an update runs a formula that has never run")
   var span = run.span
-  for source, _ in run.reads { span = span.intersection(@at(source).span) }
+  for source, version in run.reads {
+    invariant run.span.covers(span)
+    invariant every done, seen in run.reads {
+      _rest.has(done)
+        or (@by_id.get(done) is some(other)
+          and not other.is_suspect
+          and other.version == seen
+          and other.span.covers(span))
+    }
+
+    invariant span.last == run.span.last
+      or any done, _ in run.reads { @by_id.get(done)?.span.last == span.last }
+
+    other = @at(source)
+    if other.is_suspect or other.version != version {
+      panic("a value changed while it was being read")
+    }
+
+    span = span.intersection(other.span)
+  }
 
   edit node = @by_id[id]
   node.span = span
   node.is_suspect = false
   node.formula = formula
+  proof others_stay_up_to_date(old @by_id, @by_id, id)
 }
 
-// The source may have been removed since it was read.
-fn forget_reader(edit by_id: Map<Id, Node>, source: Id, reader: Id) {
-  if edit by_id.get(source) is some(node) { _ = node.readers.swap_remove(reader) }
+// Whether the nodes are the same, apart from which of them list `reader`.
+spec fn only_links_differ(before: Map<Id, Node>, after: Map<Id, Node>, reader: Id) -> Bool {
+  (every id: Id { after.has(id) == before.has(id) })
+    and (every id, node in after {
+      before.get(id) is some(was)
+        and node.has_result_of(was)
+        and node.is_suspect == was.is_suspect
+        and every other: Id {
+          other == reader or node.readers.has(other) == was.readers.has(other)
+        }
+    })
+}
+
+// Adds a reader to each of a run's sources.
+fn link(edit by_id: Map<Id, Node>, reader: Id, run: Trace) {
+  claim only_links_differ(old by_id, by_id, reader)
+  claim every id, _ in run.reads { by_id.has(id) }
+  claim every id, node in by_id {
+    node.readers.has(reader) == ((old by_id)[id].readers.has(reader) or run.reads.has(id))
+  }
+
+  for source, _ in run.reads {
+    invariant only_links_differ(old by_id, by_id, reader)
+    invariant every id, _ in run.reads { _rest.has(id) or by_id.has(id) }
+    invariant every id, node in by_id {
+      node.readers.has(reader)
+        == ((old by_id)[id].readers.has(reader) or (run.reads.has(id) and not _rest.has(id)))
+    }
+
+    by_id[source].readers.add(reader)
+  }
+}
+
+// Takes a reader from those of a run's sources that `kept` didn't read. Some may have been removed.
+fn unlink(edit by_id: Map<Id, Node>, reader: Id, run: Trace, kept: Trace) {
+  claim only_links_differ(old by_id, by_id, reader)
+  claim every id, node in by_id {
+    node.readers.has(reader)
+      == ((old by_id)[id].readers.has(reader) and (kept.reads.has(id) or not run.reads.has(id)))
+  }
+
+  for source, _ in run.reads {
+    invariant only_links_differ(old by_id, by_id, reader)
+    invariant every id, node in by_id {
+      node.readers.has(reader)
+        == ((old by_id)[id].readers.has(reader)
+          and (kept.reads.has(id) or not run.reads.has(id) or _rest.has(id)))
+    }
+
+    if kept.reads.has(source) { continue }
+    if edit by_id.get(source) is some(node) { _ = node.readers.swap_remove(reader) }
+  }
+}
+
+// Whether the nodes are the same, except that those in `marked` have become suspect.
+spec fn only_marked(before: Map<Id, Node>, after: Map<Id, Node>, marked: [Id]) -> Bool {
+  (every id: Id { after.has(id) == before.has(id) })
+    and (every id: Id {
+      if marked.has(id) { before.has(id) }
+    })
+    and (every id, node in after {
+      before.get(id) is some(was)
+        and node.has_result_of(was)
+        and identical(node.readers, was.readers)
+        and node.is_suspect == (was.is_suspect or marked.has(id))
+    })
 }
 
 // Makes all that depends on a node suspect, and returns those that weren't already.
 fn suspect_readers(edit by_id: Map<Id, Node>, id: Id) -> List<Id> {
+  proved require by_id.has(id)
+  proved require is_linked(by_id)
+  proved require every _, node in by_id {
+    every source, other in by_id {
+      if not node.is_suspect and node.has_read(source) { other.span.covers(node.span) }
+    }
+  }
+
+  claim only_marked(old by_id, by_id, result)
+  claim every _, node in by_id {
+    every source: Id {
+      if node.has_read(source) and (source == id or result.has(source)) { node.is_suspect }
+    }
+  }
+
+  claim is_linked(by_id)
+
+  claim every other, node in by_id {
+    if result.has(other) { by_id[id].span.covers(node.span) }
+  }
+
+  spec before = by_id
   var marked = List<Id>(), waiting = by_id[id].readers.keys()
   while waiting.pop() is some(next) {
+    invariant only_marked(before, by_id, marked)
+    invariant every source, node in before {
+      if source == id or marked.has(source) {
+        every reader in node.readers { by_id[reader].is_suspect or waiting.has(reader) }
+      }
+    }
+
+    invariant every other, node in before {
+      if marked.has(other) or waiting.has(other) {
+        (node.is_suspect and not marked.has(other)) or before[id].span.covers(node.span)
+      }
+    }
+
     edit node = by_id[next]
     if replace(edit node.is_suspect, true) { continue }
     marked.push(next)
-    for reader in node.readers { waiting.push(reader) }
+    spec queued = waiting
+    for reader in node.readers {
+      invariant every other: Id {
+        waiting.has(other)
+          == (queued.has(other) or (node.readers.has(other) and not _rest.has(other)))
+      }
+
+      waiting.push(reader)
+    }
   }
 
   marked

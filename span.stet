@@ -11,6 +11,8 @@ pub const always: Span = Span {}
 
 pub fn Span.has(self, time: Moment) -> Bool { @first <= time <= @last }
 
+pub spec fn Span.covers(self, other: Span) -> Bool { @first <= other.first and other.last <= @last }
+
 pub fn Span.intersection(self, other: Span) -> Span {
   claim every time: Moment { result.has(time) == (@has(time) and other.has(time)) }
 

@@ -1,0 +1,62 @@
+// Lemmas for the claims on Nodes.
+
+part of nodes
+
+// A change leaves a node up to date if it leaves that node and its sources alone.
+proof fn stays_up_to_date(before: Map<Id, Node>, after: Map<Id, Node>, id: Id) {
+  require before.has(id) and after.has(id)
+  require after[id].has_result_of(before[id]) and before[id].is_up_to_date(before)
+  require every source, was in before {
+    if before[id].has_read(source) and not was.is_suspect {
+      after.get(source) is some(node) and node.has_result_of(was) and not node.is_suspect
+    }
+  }
+
+  claim after[id].is_up_to_date(after)
+
+  unfold before[id].is_up_to_date(before)
+  unfold after[id].is_up_to_date(after)
+}
+
+// A node that's up to date has only sources that aren't suspect, and whose spans cover its own.
+proof fn sources_are_trusted(by_id: Map<Id, Node>) {
+  require every _, node in by_id { node.is_suspect or node.is_up_to_date(by_id) }
+  claim every _, node in by_id {
+    every id: Id {
+      if not node.is_suspect and node.has_read(id) {
+        by_id.get(id) is some(source) and not source.is_suspect and source.span.covers(node.span)
+      }
+    }
+  }
+}
+
+// A change to one node keeps the rest up to date if it makes enough of them suspect.
+proof fn others_stay_up_to_date(before: Map<Id, Node>, after: Map<Id, Node>, changed: Id) {
+  require every _, node in before { node.is_suspect or node.is_up_to_date(before) }
+  require every id, was in before {
+    id == changed or (after.get(id) is some(node) and node.has_result_of(was))
+  }
+
+  require every id, node in after {
+    if id != changed and not node.is_suspect {
+      before.get(id) is some(was) and not was.is_suspect and not node.has_read(changed)
+    }
+  }
+
+  require every source, other in after {
+    if source != changed
+        and other.is_suspect
+        and before.get(source) is some(was)
+        and not was.is_suspect {
+      every id, node in after {
+        id == changed or node.is_suspect or not node.has_read(source)
+      }
+    }
+  }
+
+  claim every id, node in after {
+    if id != changed and not node.is_suspect { node.is_up_to_date(after) }
+  } by {
+    stays_up_to_date(before, after, id)
+  }
+}
