@@ -23,17 +23,77 @@ pub data Hours { days: List<Weekday>, opens: TimeOfDay, closes: TimeOfDay }
 
 Hours is Bytes
 
+// What a zone's wall clock shows, in microseconds since it showed the start of 1970.
+pub spec fn wall_clock(at: Moment, place: Zone) -> Int {
+  at.micros() + place.offset_at(at).seconds * 1_000_000
+}
+
+// Whether a moment is in the years 0 to 9999, beyond which lib/zone says nothing of its dates.
+pub spec fn is_in_calendar(at: Moment) -> Bool { time.min_millis <= at.ms() <= time.max_millis }
+
+// Whether a wall clock is within the hours that open on one weekday.
+pub spec fn Hours.are_open_from(self, weekday: Weekday, wall: Int) -> Bool {
+  opens = @opens.ms_since_midnight() * 1000
+  closes = @closes.ms_since_midnight() * 1000
+  time_of_day = wall.floor_mod(day.micros())
+  days_later = (wall.floor_div(day.micros()) + Int(Weekday.thursday) - Int(weekday)).floor_mod(7)
+  if opens < closes {
+    days_later == 0 and opens <= time_of_day < closes
+  } else {
+    (days_later == 0 and time_of_day >= opens) or (days_later == 1 and time_of_day < closes)
+  }
+}
+
+pub spec fn is_open_at(at: Moment, schedule: [Hours], place: Zone) -> Bool {
+  any hours in schedule {
+    any weekday in hours.days { hours.are_open_from(weekday, wall_clock(at, place)) }
+  }
+}
+
 pub fn today(now: Moment, place: Zone) -> Reading<Date> {
+  claim result.span.has(now) and result.answer == place.to_local(now).date
+  claim every at: Moment {
+    if result.span.has(at) and is_in_calendar(at) and is_in_calendar(now) {
+      result.answer == place.to_local(at).date
+    }
+  }
+
   offset = offset_at(now, place)
   days = intervals.since(now, Moment.epoch() - offset.answer, day, :down)
   Reading { answer: place.to_local(now).date, span: days.span.intersection(offset.span) }
 }
 
 pub fn is_open(now: Moment, schedule: [Hours], place: Zone) -> Reading<Bool> {
+  claim result.span.has(now)
+  claim every at: Moment {
+    if result.span.has(at) { result.answer == is_open_at(at, schedule, place) }
+  }
+
   offset = offset_at(now, place)
   var closed = offset.span
-  for hours in schedule {
-    for weekday in hours.days {
+  for i, hours in schedule {
+    invariant closed.has(now) and offset.span.covers(closed)
+    invariant every at: Moment {
+      if closed.has(at) {
+        every earlier in schedule[..i] {
+          every weekday in earlier.days {
+            not earlier.are_open_from(weekday, wall_clock(at, place))
+          }
+        }
+      }
+    }
+
+    spec before = closed
+    for j, weekday in hours.days {
+      invariant closed.has(now) and before.covers(closed)
+      invariant every at: Moment {
+        if closed.has(at) {
+          every earlier in hours.days[..j] {
+            not hours.are_open_from(earlier, wall_clock(at, place))
+          }
+        }
+      }
+
       reading = windows.is_in(now, hours.window(weekday, offset.answer))
       if reading.answer {
         return Reading { answer: true, span: reading.span.intersection(offset.span) }
@@ -48,6 +108,11 @@ pub fn is_open(now: Moment, schedule: [Hours], place: Zone) -> Reading<Bool> {
 
 // Returns one day's hours as a weekly window, for clocks that are `offset` ahead of UTC.
 fn Hours.window(self, weekday: Weekday, offset: Duration) -> Window {
+  proved require -week * 2 <= offset <= week * 2
+  claim every at: Moment {
+    result.is_open_at(at.micros()) == @are_open_from(weekday, at.micros() + offset.micros())
+  }
+
   opens = @opens.ms_since_midnight() * 1ms
   closes = @closes.ms_since_midnight() * 1ms
   Window {
@@ -59,9 +124,23 @@ fn Hours.window(self, weekday: Weekday, offset: Duration) -> Window {
 
 // Returns how far the zone's clocks are ahead of UTC.
 fn offset_at(now: Moment, place: Zone) -> Reading<Duration> {
-  // A change at this very moment counts, but `previous_change` misses one in the millisecond that
-  // it's given. Changes fall on whole seconds, so this looks back from the next of those.
-  first = place.previous_change(now.round_down(1s) + 1s) else earliest
-  last = if place.next_change(now) is some(change) { change - 1us } else { latest }
+  claim result.span.has(now)
+  claim every at: Moment {
+    if result.span.has(at) { result.answer == place.offset_at(at).seconds * 1s }
+  }
+
+  // `previous_change` makes no claims, and misses a change in the millisecond that it's given. So
+  // it only says where to start looking forward from.
+  var first = min(place.previous_change(now) else earliest, now)
+  var next = place.next_change(first)
+  while next is some(change) and change <= now {
+    invariant first <= now and next == place.next_change(first)
+    decreases now.micros() - first.micros()
+
+    first = change
+    next = place.next_change(first)
+  }
+
+  last = if next is some(change) { change - 1us } else { latest }
   Reading { answer: place.offset_at(now).seconds * 1s, span: Span { first, last } }
 }

@@ -6,7 +6,7 @@ import zone { Zone }
 import ./cells { Cell, Id }
 import ./comparisons
 import ./intervals { Rounding, rounds_to }
-import ./local_time { Hours }
+import ./local_time { Hours, is_in_calendar, is_open_at }
 import ./nodes { Nodes, Trace }
 import ./span { Reading }
 import ./windows { Window }
@@ -95,11 +95,24 @@ pub fn Reader.is_in(edit self, window: Window) -> Bool {
 
 // Whether the wall clock in `place` is within any of the hours.
 pub fn Reader.is_open(edit self, schedule: [Hours], place: Zone) -> Bool {
+  claim every time: Moment {
+    if time == @time or @run.span.has(time) { result == is_open_at(time, schedule, place) }
+  }
+
   @record(local_time.is_open(@time, schedule, place))
 }
 
 // Returns the date in `place`. Like `Zone.to_local`, it stops at the ends of the years 0 to 9999.
-pub fn Reader.today(edit self, place: Zone) -> Date { @record(local_time.today(@time, place)) }
+pub fn Reader.today(edit self, place: Zone) -> Date {
+  claim result == place.to_local(@time).date
+  claim every time: Moment {
+    if @run.span.has(time) and is_in_calendar(time) and is_in_calendar(@time) {
+      result == place.to_local(time).date
+    }
+  }
+
+  @record(local_time.today(@time, place))
+}
 
 // Limits the running computation to the time for which a reading holds, and returns its answer.
 fn Reader.record<T: Owned>(edit self, take reading: Reading<T>) -> T {
