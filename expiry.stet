@@ -8,7 +8,7 @@ import ./cells
 import ./intervals
 import ./local_time
 import ./nodes { Version }
-import ./reader
+import ./reader { nodes_of }
 import ./timetable { Timetable }
 import ./windows
 
@@ -60,11 +60,11 @@ pub data Update {
 pub fn Update.has_changed<T>(self, value: Derived<T>) -> Bool { @changed.has(value.id) }
 
 pub fn Graph.new(now: Moment) -> Graph {
-  Graph { reader: Reader.new(now), watched: Map(), timetable: Timetable.new(), pending: Set() }
+  Graph { reader: reader.new(now), watched: Map(), timetable: Timetable.new(), pending: Set() }
 }
 
 pub fn Graph.input<T: Bytes<Anywhere> + Owned>(edit self, take value: T) -> Input<T> {
-  Input<T>.of(@reader.nodes.add_input(bytes.encode(value)))
+  Input<T>.of(nodes_of(edit @reader).add_input(bytes.encode(value)))
 }
 
 // Adds a derived value, and watches it. `compute` is a named function, with `_` for its Reader and
@@ -84,7 +84,7 @@ pub fn Graph.helper<T: Bytes<Anywhere> + Owned>(
   edit self,
   take compute: fn(edit Reader) -> T,
 ) -> Derived<T> {
-  Derived<T>.of(@reader.nodes.add_derived(compute_encoded<T>(_, compute)))
+  Derived<T>.of(nodes_of(edit @reader).add_derived(compute_encoded<T>(_, compute)))
 }
 
 fn compute_encoded<T: Bytes<Anywhere> + Owned>(
@@ -110,40 +110,40 @@ pub fn Graph.unwatch<T>(edit self, value: Derived<T>) { @stop_watching(value.id)
 // refresh, also remove the values that would read it, or edit them so that they don't.
 pub fn Graph.remove<T, Kind>(edit self, cell: Cell<T, Kind>) {
   @stop_watching(cell.id)
-  @reconsider(@reader.nodes.remove(cell.id))
+  @reconsider(nodes_of(edit @reader).remove(cell.id))
 }
 
 // Whether a cell hasn't been removed.
-pub fn Graph.has<T, Kind>(self, cell: Cell<T, Kind>) -> Bool { @reader.nodes.has(cell.id) }
+pub fn Graph.has<T, Kind>(self, cell: Cell<T, Kind>) -> Bool { nodes_of(@reader).has(cell.id) }
 
 // Edits an input. Setting it to the value that it has does nothing. Otherwise the last wake time no
 // longer applies, so refresh before you sleep.
 pub fn Graph.set<T: Bytes<Anywhere> + Owned>(edit self, input: Input<T>, take value: T) {
-  @reconsider(@reader.nodes.set(input.id, bytes.encode(value)))
+  @reconsider(nodes_of(edit @reader).set(input.id, bytes.encode(value)))
 }
 
 // Returns a value as of the graph's time and its latest edits.
 pub fn Graph.get<T: Bytes<Anywhere> + Owned, Kind>(edit self, cell: Cell<T, Kind>) -> T {
-  @reader.get_unrecorded(cell)
+  reader.get_unrecorded(edit @reader, cell)
 }
 
 // Returns the next moment at which a value could change without an edit, or none if it never can.
 pub fn Graph.expiry<T>(edit self, value: Derived<T>) -> Moment? {
-  @reader.update(value.id)
-  @reader.nodes.at(value.id).span.expiry()
+  reader.update(edit @reader, value.id)
+  nodes_of(@reader).at(value.id).span.expiry()
 }
 
 // Moves the graph to a time, which may be earlier than the last or the same, and brings the watched
 // values up to date. It looks only at those that have expired or that an edit may have affected.
 pub fn Graph.refresh(edit self, now: Moment) -> ignorable Update {
-  @reader.time = now
+  reader.move_to(edit @reader, now)
   while @timetable.find_expired(now) is some(id) { @make_pending(id) }
 
   // Values mostly read older ones, so starting with the oldest keeps a long chain from recursing.
   var changed = Set<Id>()
   for id in replace(edit @pending, Set()).keys().sorted() {
-    @reader.update(id)
-    node = @reader.nodes.at(id)
+    reader.update(edit @reader, id)
+    node = nodes_of(@reader).at(id)
     @timetable.put(id, node.span)
     if replace(edit @watched[id], node.version) != node.version { changed.add(id) }
   }

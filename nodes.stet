@@ -36,7 +36,8 @@ pub type Node {
   formula: Formula? = none,
 }
 
-pub type Nodes { pub readonly by_id: Map<Id, Node>, next_id: Int }
+// It's unique so that nothing which holds it, such as a Reader, can be copied.
+pub unique type Nodes { pub readonly by_id: Map<Id, Node>, next_id: Int }
   claim every _, node in @by_id { node.is_suspect or node.is_up_to_date(@by_id) }
   claim is_linked(@by_id)
 

@@ -1,4 +1,7 @@
 // What a computation is given: the only way for it to read the time and other values.
+//
+// A computation can call the Reader's `pub` methods, but can't name this module. So what only the
+// graph may do is a plain function here, and never a method.
 
 import bytes { Anywhere, Bytes }
 import time { Date }
@@ -13,18 +16,19 @@ import ./windows { Window }
 
 // It's unique because a copy would let a computation make readings that nobody recorded.
 pub unique type Reader {
-  internal time: Moment,
-  internal nodes: Nodes,
+  time: Moment,
+  nodes: Nodes,
   run: Trace,  // What the innermost running computation has depended on so far.
 }
 
-internal fn Reader.new(time: Moment) -> Reader {
-  Reader { time, nodes: Nodes.new(), run: Trace {} }
-}
+pub fn new(time: Moment) -> Reader { Reader { time, nodes: Nodes.new(), run: Trace {} } }
+
+pub fn move_to(edit reader: Reader, time: Moment) { reader.time = time }
+pub fn nodes_of(reader: Reader) -> edit Nodes { reader.nodes }
 
 // Returns an input or a derived value, and makes the computation depend on it.
 pub fn Reader.get<T: Bytes<Anywhere> + Owned, Kind>(edit self, cell: Cell<T, Kind>) -> T {
-  value = @get_unrecorded(cell)
+  value = get_unrecorded(edit self, cell)
   @run.reads[cell.id] = @nodes.at(cell.id).version
   value
 }
@@ -124,39 +128,39 @@ fn Reader.record<T: Owned>(edit self, take reading: Reading<T>) -> T {
   reading.answer
 }
 
-internal fn Reader.get_unrecorded<T: Bytes<Anywhere> + Owned, Kind>(
-  edit self,
+pub fn get_unrecorded<T: Bytes<Anywhere> + Owned, Kind>(
+  edit reader: Reader,
   cell: Cell<T, Kind>,
 ) -> T {
-  @update(cell.id)
-  bytes.try_decode<T>(@nodes.at(cell.id).value) else panic("the cell is from another graph")
+  update(edit reader, cell.id)
+  bytes.try_decode<T>(reader.nodes.at(cell.id).value) else panic("the cell is from another graph")
 }
 
 // Makes a node current, and runs its computation only if something that it depended on has changed.
 // allow(may-not-terminate): Each level holds a different node's formula, and a cycle panics.
-internal fn Reader.update(edit self, id: Id) {
-  if @nodes.is_current(id, @time) { return }
+pub fn update(edit reader: Reader, id: Id) {
+  if reader.nodes.is_current(id, reader.time) { return }
 
-  formula = @nodes.begin_update(id)
-  if not @would_repeat(id) {
-    outer = replace(edit @run, Trace {})
-    value = formula(edit self)
-    @nodes.record_run(id, value, replace(edit @run, outer))
+  formula = reader.nodes.begin_update(id)
+  if not would_repeat(edit reader, id) {
+    outer = replace(edit reader.run, Trace {})
+    value = formula(edit reader)
+    reader.nodes.record_run(id, value, replace(edit reader.run, outer))
   }
 
-  @nodes.finish_update(id, formula)
+  reader.nodes.finish_update(id, formula)
 }
 
 // Whether a node's last run would get all the same answers now. The order matters: after the first
 // difference, the later reads may be in a branch that's no longer taken, and mustn't be computed.
-fn Reader.would_repeat(edit self, id: Id) -> Bool {
-  run = @nodes.at(id).last_run else return false
-  if not run.span.has(@time) { return false }
+fn would_repeat(edit reader: Reader, id: Id) -> Bool {
+  run = reader.nodes.at(id).last_run else return false
+  if not run.span.has(reader.time) { return false }
   for position in 0..run.reads.size {
-    (source, version) = @nodes.at(id).read_at(position)
-    if not @nodes.has(source) { return false }
-    @update(source)
-    if @nodes.at(source).version != version { return false }
+    (source, version) = reader.nodes.at(id).read_at(position)
+    if not reader.nodes.has(source) { return false }
+    update(edit reader, source)
+    if reader.nodes.at(source).version != version { return false }
   }
 
   true

@@ -6,7 +6,7 @@ import ./expiry { Derived, Graph, Input }
 const noon: Moment = Moment.epoch() + 12h
 
 fn count_run(edit now: Reader, runs: Input<Int>) {
-  _ = now.nodes.set(runs.id, bytes.encode(now.get_unrecorded(runs) + 1))
+  _ = now.nodes.set(runs.id, bytes.encode(get_unrecorded(edit now, runs) + 1))
 }
 
 fn minutes_old(edit now: Reader, runs: Input<Int>, posted: Input<Moment>) -> Int {
