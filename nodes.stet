@@ -17,6 +17,12 @@ pub data Trace {
   span: Span = always,              // Where its own readings of the clock hold.
 }
 
+// Whether a run's readings of the clock hold at `time`, and the nodes that it read are current and
+// haven't changed.
+pub spec fn Trace.holds_at(self, time: Moment, nodes: Nodes) -> Bool {
+  @span.has(time) and every id, version in @reads { nodes.has_current(id, version, time) }
+}
+
 pub type Formula = fn(edit Reader) -> List<u8>
 
 pub type Node {
@@ -46,6 +52,15 @@ pub unique type Nodes { pub readonly by_id: Map<Id, Node>, next_id: Int }
   claim every _, node in @by_id {
     every source: Id {
       if node.has_read(source) { Int(source) < @next_id }
+    }
+  }
+
+  // A version counts exactly the changes to its value.
+  claim every pub method {
+    every id, node in @by_id {
+      if (old @by_id).get(id) is some(was) {
+        node.version == was.version + Int(node.value != was.value)
+      }
     }
   }
 
@@ -87,6 +102,35 @@ pub spec fn Node.has_result_of(self, other: Node) -> Bool {
     and (@formula is none) == (other.formula is none)
 }
 
+pub spec fn Node.is_same_as(self, other: Node) -> Bool {
+  @has_result_of(other) and @is_suspect == other.is_suspect
+}
+
+pub spec fn Node.is_being_updated(self) -> Bool { @is_suspect and @formula is none }
+
+pub spec fn Nodes.has_current(self, id: Id, version: Version, time: Moment) -> Bool {
+  @by_id.get(id) is some(node) and node.is_current(time) and node.version == version
+}
+
+// Whether these could be the earlier nodes after some were brought up to date at `time`. That
+// leaves alone the ones that were current, and the ones whose updates were already under way, but
+// `own`.
+pub spec fn Nodes.follows(self, before: Nodes, time: Moment, own: Id?) -> Bool {
+  (every id: Id { @by_id.has(id) == before.by_id.has(id) })
+    and (every id, was in before.by_id {
+      @by_id.get(id) is some(node)
+        and (node.version > was.version
+          or (node.version == was.version and node.value == was.value))
+        and if was.is_current(time) or (was.is_being_updated() and id != own) {
+          node.is_same_as(was)
+        } else {
+          true
+        }
+    })
+}
+
+pub fn Node.is_current(self, time: Moment) -> Bool { not @is_suspect and @span.has(time) }
+
 // A derived value is suspect until it has run.
 pub fn Node.is_input(self) -> Bool { @last_run is none and not @is_suspect }
 
@@ -127,13 +171,9 @@ pub fn Nodes.remove(edit self, id: Id) -> List<Id> {
   proof sources_are_trusted(@by_id)
   suspects = suspect_readers(edit @by_id, id)
   if @by_id.swap_remove(id)?.last_run is some(run) { unlink(edit @by_id, id, run, kept: Trace {}) }
+  proof stays_linked(old @by_id, @by_id, id)
   proof others_stay_up_to_date(old @by_id, @by_id, id)
   suspects
-}
-
-pub fn Nodes.is_current(self, id: Id, time: Moment) -> Bool {
-  node = @at(id)
-  not node.is_suspect and node.span.has(time)
 }
 
 // Edits an input, and returns the nodes that have become suspect.
@@ -150,6 +190,12 @@ pub fn Nodes.set(edit self, id: Id, take value: List<u8>) -> List<Id> {
 
 // Lends out a node's formula until `finish_update`.
 pub fn Nodes.begin_update(edit self, id: Id) -> Formula {
+  claim (old @by_id).get(id) is some(was) and not was.is_being_updated()
+  claim @by_id.get(id) is some(node) and node.is_being_updated()
+  claim every time: Moment {
+    (old @by_id)[id].is_current(time) or @follows(old self, time, none)
+  }
+
   proof sources_are_trusted(@by_id)
   edit node = @by_id[id]
   formula = node.formula.take() else panic("a derived value depends on itself")
@@ -164,25 +210,40 @@ pub fn Nodes.begin_update(edit self, id: Id) -> Formula {
 // Keeps the outcome of a new run of a formula that's been lent out.
 pub fn Nodes.record_run(edit self, id: Id, take value: List<u8>, take run: Trace) {
   require @at(id).is_suspect
+  claim every time: Moment { @follows(old self, time, id) }
+  claim @by_id.get(id) is some(node) and node.value == value and identical(node.last_run, some(run))
+  claim @by_id[id].is_being_updated() == (old @by_id)[id].is_being_updated()
 
   proof sources_are_trusted(@by_id)
-  if @by_id[id].last_run.take() is some(earlier) { unlink(edit @by_id, id, earlier, kept: run) }
-  link(edit @by_id, id, run)
-  edit node = @by_id[id]
-  node.store(value)
-  node.last_run = run
+  replace_run(edit @by_id, id, run)
+  spec linked = @by_id
+  @by_id[id].store(value)
+  proof stays_linked(linked, @by_id, id)
   proof others_stay_up_to_date(old @by_id, @by_id, id)
 }
 
 // Takes the formula back, once everything that its last run read is current.
 pub fn Nodes.finish_update(edit self, id: Id, take formula: Formula) {
   require @at(id).is_suspect
+  claim every time: Moment { @follows(old self, time, id) }
+  claim @by_id.get(id) is some(node)
+    and not node.is_suspect
+    and node.value == (old @by_id)[id].value
+  claim every time: Moment {
+    if (old @by_id)[id].last_run is some(run) and run.holds_at(time, old self) {
+      @by_id[id].span.has(time)
+    }
+  }
 
   proof sources_are_trusted(@by_id)
   run = @at(id).last_run else panic("an update runs a formula that has never run")
   var span = run.span
   for source, version in run.reads {
     invariant run.span.covers(span)
+    invariant every time: Moment {
+      if run.holds_at(time, self) { span.has(time) }
+    }
+
     invariant every done, seen in run.reads {
       _rest.has(done)
         or (@by_id.get(done) is some(other)
@@ -207,6 +268,28 @@ pub fn Nodes.finish_update(edit self, id: Id, take formula: Formula) {
   node.is_suspect = false
   node.formula = formula
   proof others_stay_up_to_date(old @by_id, @by_id, id)
+}
+
+// Gives a node a new last run, and moves it from its old sources' readers to its new ones'.
+fn replace_run(edit by_id: Map<Id, Node>, id: Id, take run: Trace) {
+  proved require is_linked(by_id) and by_id.has(id)
+  claim is_linked(by_id)
+  claim every other: Id { by_id.has(other) == (old by_id).has(other) }
+  claim every source, _ in run.reads { by_id.has(source) }
+  claim every other, was in old by_id {
+    by_id.get(other) is some(node)
+      and node.value == was.value
+      and node.version == was.version
+      and node.span == was.span
+      and node.is_suspect == was.is_suspect
+      and (node.formula is none) == (was.formula is none)
+      and identical(node.last_run, if other == id { some(run) } else { was.last_run })
+  }
+
+  if by_id[id].last_run.take() is some(earlier) { unlink(edit by_id, id, earlier, kept: run) }
+  link(edit by_id, id, run)
+  by_id[id].last_run = run
+  proof stays_linked(old by_id, by_id, id)
 }
 
 // Whether the nodes are the same, apart from which of them list `reader`.

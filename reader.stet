@@ -10,7 +10,7 @@ import ./cells { Cell, Id }
 import ./comparisons
 import ./intervals { Rounding, rounds_to }
 import ./local_time { Hours, is_in_calendar, is_open_at }
-import ./nodes { Nodes, Trace }
+import ./nodes { Formula, Nodes, Trace, follows_through }
 import ./span { Reading }
 import ./windows { Window }
 
@@ -19,6 +19,28 @@ pub unique type Reader {
   time: Moment,
   nodes: Nodes,
   run: Trace,  // What the innermost running computation has depended on so far.
+
+  // Whether each computation so far has left a Reader that follows from the one it was given. A
+  // proof knows nothing of a user's code, so claims have to suppose this. It's true because a
+  // computation can only call the methods, and each of those keeps to it.
+  is_intact: ProofOnly<Bool> = proof_only(true),
+}
+  claim every pub method {
+    if @is_intact { @follows(old self) }
+  }
+
+// Whether a Reader has done nothing since `before` but bring nodes up to date, and add readings and
+// reads that hold now to its record.
+pub spec fn Reader.follows(self, before: Reader) -> Bool {
+  before.is_intact
+    and @time == before.time
+    and @nodes.follows(before.nodes, @time, none)
+    and before.run.span.covers(@run.span)
+    and @run.span.has(@time) == before.run.span.has(@time)
+    and (every id, _ in before.run.reads { @run.reads.has(id) })
+    and (every id, version in @run.reads {
+      before.run.reads.get(id) == version or @nodes.has_current(id, version, @time)
+    })
 }
 
 pub fn new(time: Moment) -> Reader { Reader { time, nodes: Nodes.new(), run: Trace {} } }
@@ -28,6 +50,10 @@ pub fn nodes_of(reader: Reader) -> edit Nodes { reader.nodes }
 
 // Returns an input or a derived value, and makes the computation depend on it.
 pub fn Reader.get<T: Bytes<Anywhere> + Owned, Kind>(edit self, cell: Cell<T, Kind>) -> T {
+  claim @run.reads.get(cell.id) is some(version)
+    and if @is_intact { @nodes.has_current(cell.id, version, @time) } else { true }
+  claim identical(some(result), bytes.try_decode<T>(@nodes.at(cell.id).value))
+
   value = get_unrecorded(edit self, cell)
   @run.reads[cell.id] = @nodes.at(cell.id).version
   value
@@ -132,31 +158,121 @@ pub fn get_unrecorded<T: Bytes<Anywhere> + Owned, Kind>(
   edit reader: Reader,
   cell: Cell<T, Kind>,
 ) -> T {
+  claim if reader.is_intact {
+    reader.has_only_updated(old reader, none) and reader.has_current(cell.id)
+  }
+
+  claim identical(some(result), bytes.try_decode<T>(reader.nodes.at(cell.id).value))
+
   update(edit reader, cell.id)
   bytes.try_decode<T>(reader.nodes.at(cell.id).value) else panic("the cell is from another graph")
+}
+
+// Whether a Reader has done nothing since `before` but bring nodes up to date.
+pub spec fn Reader.has_only_updated(self, before: Reader, own: Id?) -> Bool {
+  before.is_intact
+    and @time == before.time
+    and identical(@run, before.run)
+    and @nodes.follows(before.nodes, @time, own)
+}
+
+pub spec fn Reader.has_current(self, id: Id) -> Bool {
+  @nodes.by_id.get(id) is some(node) and node.is_current(@time)
+}
+
+// Whether a node has never run, or its last run had an answer that has expired or changed.
+spec fn Reader.is_outdated(self, id: Id) -> Bool {
+  run = @nodes.by_id.get(id)?.last_run else return true
+  not run.span.has(@time)
+    or any source, version in run.reads { @nodes.by_id.get(source)?.version != version }
 }
 
 // Makes a node current, and runs its computation only if something that it depended on has changed.
 // allow(may-not-terminate): Each level holds a different node's formula, and a cycle panics.
 pub fn update(edit reader: Reader, id: Id) {
-  if reader.nodes.is_current(id, reader.time) { return }
+  claim if reader.is_intact {
+    reader.has_only_updated(old reader, none) and reader.has_current(id)
+  }
+
+  claim if (old reader).nodes.at(id).is_current(old reader.time) { identical(reader, old reader) }
+
+  if reader.nodes.at(id).is_current(reader.time) { return }
 
   formula = reader.nodes.begin_update(id)
-  if not would_repeat(edit reader, id) {
-    outer = replace(edit reader.run, Trace {})
-    value = formula(edit reader)
-    reader.nodes.record_run(id, value, replace(edit reader.run, outer))
+  spec begun = reader.nodes
+  is_unchanged = would_repeat(edit reader, id)
+  spec checked = reader.nodes
+  proof if reader.is_intact {
+    follows_through(old reader.nodes, begun, checked, reader.time, id)
+  }
+
+  if not is_unchanged { compute(edit reader, id, formula) }
+  spec computed = reader.nodes
+  proof if reader.is_intact {
+    follows_through(old reader.nodes, checked, computed, reader.time, id)
   }
 
   reader.nodes.finish_update(id, formula)
+  proof if reader.is_intact {
+    follows_through(old reader.nodes, computed, reader.nodes, reader.time, id)
+  }
+}
+
+// Whether a node's update can be finished: its formula is still lent out, and its last run holds.
+spec fn Reader.is_ready_to_finish(self, id: Id) -> Bool {
+  @nodes.by_id.get(id) is some(node)
+    and node.is_being_updated()
+    and node.last_run is some(run)
+    and run.holds_at(@time, @nodes)
+}
+
+// Runs a node's computation, and keeps its value and what it depended on.
+fn compute(edit reader: Reader, id: Id, formula: Formula) {
+  proved require if reader.is_intact {
+    reader.is_outdated(id) and reader.nodes.by_id.get(id) is some(node) and node.is_being_updated()
+  }
+
+  claim if reader.is_intact {
+    reader.has_only_updated(old reader, id) and reader.is_ready_to_finish(id)
+  }
+
+  outer = replace(edit reader.run, Trace {})
+  spec before = reader
+  value = formula(edit reader)
+  reader.is_intact = proof_only(reader.follows(before))
+  spec run = reader.run
+  spec outcome = value
+  reader.nodes.record_run(id, value, replace(edit reader.run, outer))
+
+  // No claim can name what the formula did, so this says that all of it is kept.
+  prove reader.nodes.at(id).value == outcome and identical(reader.nodes.at(id).last_run, some(run))
 }
 
 // Whether a node's last run would get all the same answers now. The order matters: after the first
 // difference, the later reads may be in a branch that's no longer taken, and mustn't be computed.
 fn would_repeat(edit reader: Reader, id: Id) -> Bool {
+  proved require reader.nodes.by_id.get(id) is some(node) and node.is_being_updated()
+  claim if reader.is_intact { reader.has_only_updated(old reader, none) }
+  claim if reader.is_intact {
+    if result { reader.is_ready_to_finish(id) } else { reader.is_outdated(id) }
+  }
+
+  // If the clock may have turned to another branch, nothing in the old one is computed.
+  claim if (old reader).nodes.at(id).last_run is some(run) and not run.span.has(old reader.time) {
+    not result and identical(reader, old reader)
+  }
+
+  spec reads = (reader.nodes.by_id[id].last_run else Trace {}).reads
   run = reader.nodes.at(id).last_run else return false
   if not run.span.has(reader.time) { return false }
   for position in 0..run.reads.size {
+    invariant if reader.is_intact { reader.has_only_updated(old reader, none) }
+    invariant if reader.is_intact {
+      every i in 0..position {
+        reader.nodes.has_current(reads.key_at(i), reads.value_at(i), reader.time)
+      }
+    }
+
     (source, version) = reader.nodes.at(id).read_at(position)
     if not reader.nodes.has(source) { return false }
     update(edit reader, source)

@@ -60,3 +60,32 @@ proof fn others_stay_up_to_date(before: Map<Id, Node>, after: Map<Id, Node>, cha
     stays_up_to_date(before, after, id)
   }
 }
+
+// A change to what one node has read keeps the links if it mends the ones that lead to that node.
+proof fn stays_linked(before: Map<Id, Node>, after: Map<Id, Node>, changed: Id) {
+  require is_linked(before)
+  require every id, was in before {
+    id == changed or (after.get(id) is some(node) and identical(node.last_run, was.last_run))
+  }
+
+  require every id, node in after {
+    before.get(id) is some(was) and every other: Id {
+      other == changed or node.readers.has(other) == was.readers.has(other)
+    }
+  }
+
+  require every id, node in after {
+    node.readers.has(changed) == (after.get(changed) is some(reader) and reader.has_read(id))
+  }
+
+  claim is_linked(after)
+}
+
+// An update's later steps may change its own node, which was neither current nor being updated.
+pub proof fn follows_through(first: Nodes, middle: Nodes, last: Nodes, time: Moment, id: Id) {
+  require first.by_id.get(id) is some(node)
+    and not node.is_current(time)
+    and not node.is_being_updated()
+  require middle.follows(first, time, none) and last.follows(middle, time, id)
+  claim last.follows(first, time, none)
+}
