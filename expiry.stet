@@ -7,9 +7,8 @@ import bytes { Anywhere, Bytes }
 import ./cells
 import ./intervals
 import ./local_time
-import ./nodes { Version }
 import ./reader { nodes_of }
-import ./timetable { Timetable }
+import ./watchlist { Watchlist }
 import ./windows
 
 pub type Reader = reader.Reader
@@ -35,17 +34,7 @@ pub type Derived<T> = Cell<T, Computed>
 
 // Holds inputs and the values derived from them, as of the time that it was last given. It never
 // reads a clock itself.
-pub unique type Graph {
-  reader: Reader,
-
-  // Each watched value, with the version that a refresh last reported.
-  watched: Map<Id, Version?>,
-
-  // A watched value is in the timetable with its span, unless it's pending. It's pending if it was
-  // newly watched, or may have been affected by an edit, since the last refresh.
-  timetable: Timetable,
-  pending: Set<Id>,
-}
+pub unique type Graph { reader: Reader, watched: Watchlist }
 
 // What a refresh found.
 pub data Update {
@@ -60,7 +49,7 @@ pub data Update {
 pub fn Update.has_changed<T>(self, value: Derived<T>) -> Bool { @changed.has(value.id) }
 
 pub fn Graph.new(now: Moment) -> Graph {
-  Graph { reader: reader.new(now), watched: Map(), timetable: Timetable.new(), pending: Set() }
+  Graph { reader: reader.new(now), watched: Watchlist.new() }
 }
 
 pub fn Graph.input<T: Bytes<Anywhere> + Owned>(edit self, take value: T) -> Input<T> {
@@ -98,19 +87,17 @@ fn compute_encoded<T: Bytes<Anywhere> + Owned>(
 pub fn Graph.watch<T>(edit self, value: Derived<T>) {
   require @has(value)
 
-  if @watched.has(value.id) { return }
-  @watched[value.id] = none
-  @pending.add(value.id)
+  @watched.add(value.id)
 }
 
 // Turns a value into a helper, as when its label has scrolled out of sight.
-pub fn Graph.unwatch<T>(edit self, value: Derived<T>) { @stop_watching(value.id) }
+pub fn Graph.unwatch<T>(edit self, value: Derived<T>) { @watched.remove(value.id) }
 
 // Frees a cell, if it's still there. Reading it afterward panics, so before the next read or
 // refresh, also remove the values that would read it, or edit them so that they don't.
 pub fn Graph.remove<T, Kind>(edit self, cell: Cell<T, Kind>) {
-  @stop_watching(cell.id)
-  @reconsider(nodes_of(edit @reader).remove(cell.id))
+  @watched.remove(cell.id)
+  @watched.reconsider(nodes_of(edit @reader).remove(cell.id))
 }
 
 // Whether a cell hasn't been removed.
@@ -119,7 +106,7 @@ pub fn Graph.has<T, Kind>(self, cell: Cell<T, Kind>) -> Bool { nodes_of(@reader)
 // Edits an input. Setting it to the value that it has does nothing. Otherwise the last wake time no
 // longer applies, so refresh before you sleep.
 pub fn Graph.set<T: Bytes<Anywhere> + Owned>(edit self, input: Input<T>, take value: T) {
-  @reconsider(nodes_of(edit @reader).set(input.id, bytes.encode(value)))
+  @watched.reconsider(nodes_of(edit @reader).set(input.id, bytes.encode(value)))
 }
 
 // Returns a value as of the graph's time and its latest edits.
@@ -137,34 +124,14 @@ pub fn Graph.expiry<T>(edit self, value: Derived<T>) -> Moment? {
 // values up to date. It looks only at those that have expired or that an edit may have affected.
 pub fn Graph.refresh(edit self, now: Moment) -> ignorable Update {
   reader.move_to(edit @reader, now)
-  while @timetable.find_expired(now) is some(id) { @make_pending(id) }
 
   // Values mostly read older ones, so starting with the oldest keeps a long chain from recursing.
   var changed = Set<Id>()
-  for id in replace(edit @pending, Set()).keys().sorted() {
+  for id in @watched.take_due(now) {
     reader.update(edit @reader, id)
     node = nodes_of(@reader).at(id)
-    @timetable.put(id, node.span)
-    if replace(edit @watched[id], node.version) != node.version { changed.add(id) }
+    if @watched.report(id, node.version, node.span) { changed.add(id) }
   }
 
-  Update { changed, wake: @timetable.next_expiry() }
-}
-
-// Leaves those of the suspect values that are watched for the next refresh.
-fn Graph.reconsider(edit self, suspects: [Id]) {
-  for id in suspects {
-    if @watched.has(id) { @make_pending(id) }
-  }
-}
-
-fn Graph.make_pending(edit self, id: Id) {
-  @timetable.remove(id)
-  @pending.add(id)
-}
-
-fn Graph.stop_watching(edit self, id: Id) {
-  _ = @watched.swap_remove(id)
-  _ = @pending.swap_remove(id)
-  @timetable.remove(id)
+  Update { changed, wake: @watched.timetable.next_expiry() }
 }
