@@ -7,7 +7,8 @@ import bytes { Anywhere, Bytes }
 import ./cells
 import ./intervals
 import ./local_time
-import ./reader { nodes_of }
+import ./nodes { Node }
+import ./reader { is_intact, nodes_of, time_of }
 import ./watchlist { Watchlist }
 import ./windows
 
@@ -35,6 +36,28 @@ pub type Derived<T> = Cell<T, Computed>
 // Holds inputs and the values derived from them, as of the time that it was last given. It never
 // reads a clock itself.
 pub unique type Graph { reader: Reader, watched: Watchlist }
+  // A watched value is either left for the next refresh, or current and as it was last reported.
+  claim if is_intact(@reader) {
+    every id, _ in @watched.reported {
+      nodes_of(@reader).by_id.has(id)
+        and (@watched.pending.has(id) or is_settled(@reader, @watched, id))
+    }
+  }
+
+// Whether every computation has done no more than call its Reader's methods, which is all it can
+// do.
+internal spec fn Graph.is_intact(self) -> Bool { is_intact(@reader) }
+
+internal spec fn Graph.node(self, id: Id) -> Node? { nodes_of(@reader).by_id.get(id) }
+internal spec fn Graph.is_watched(self, id: Id) -> Bool { @watched.reported.has(id) }
+
+spec fn is_settled(now: Reader, watched: Watchlist, id: Id) -> Bool {
+  nodes_of(now).by_id.get(id) is some(node)
+    and not node.is_suspect
+    and node.span.has(time_of(now))
+    and watched.timetable.spans.get(id) == node.span
+    and watched.reported.get(id) == some(some(node.version))
+}
 
 // What a refresh found.
 pub data Update {
@@ -49,6 +72,8 @@ pub data Update {
 pub fn Update.has_changed<T>(self, value: Derived<T>) -> Bool { @changed.has(value.id) }
 
 pub fn Graph.new(now: Moment) -> Graph {
+  claim result.is_intact() and time_of(result.reader) == now
+
   Graph { reader: reader.new(now), watched: Watchlist.new() }
 }
 
@@ -62,6 +87,8 @@ pub fn Graph.derive<T: Bytes<Anywhere> + Owned>(
   edit self,
   take compute: fn(edit Reader) -> T,
 ) -> Derived<T> {
+  claim @is_watched(result.id)
+
   value = @helper(compute)
   @watch(value)
   value
@@ -86,6 +113,7 @@ fn compute_encoded<T: Bytes<Anywhere> + Owned>(
 // Has each later refresh keep a value up to date, report its changes and wake for it.
 pub fn Graph.watch<T>(edit self, value: Derived<T>) {
   require @has(value)
+  claim @is_watched(value.id)
 
   @watched.add(value.id)
 }
@@ -106,16 +134,24 @@ pub fn Graph.has<T, Kind>(self, cell: Cell<T, Kind>) -> Bool { nodes_of(@reader)
 // Edits an input. Setting it to the value that it has does nothing. Otherwise the last wake time no
 // longer applies, so refresh before you sleep.
 pub fn Graph.set<T: Bytes<Anywhere> + Owned>(edit self, input: Input<T>, take value: T) {
+  claim @node(input.id)?.value == bytes.encode(value)
+
   @watched.reconsider(nodes_of(edit @reader).set(input.id, bytes.encode(value)))
 }
 
 // Returns a value as of the graph's time and its latest edits.
 pub fn Graph.get<T: Bytes<Anywhere> + Owned, Kind>(edit self, cell: Cell<T, Kind>) -> T {
+  claim if @is_intact() { @reader.has_current(cell.id) }
+  claim identical(some(result), bytes.try_decode<T>(nodes_of(@reader).at(cell.id).value))
+
   reader.get_unrecorded(edit @reader, cell)
 }
 
 // Returns the next moment at which a value could change without an edit, or none if it never can.
 pub fn Graph.expiry<T>(edit self, value: Derived<T>) -> Moment? {
+  claim if @is_intact() { @reader.has_current(value.id) }
+  claim @node(value.id) is some(node) and result == node.span.expiry()
+
   reader.update(edit @reader, value.id)
   nodes_of(@reader).at(value.id).span.expiry()
 }
@@ -123,11 +159,74 @@ pub fn Graph.expiry<T>(edit self, value: Derived<T>) -> Moment? {
 // Moves the graph to a time, which may be earlier than the last or the same, and brings the watched
 // values up to date. It looks only at those that have expired or that an edit may have affected.
 pub fn Graph.refresh(edit self, now: Moment) -> ignorable Update {
+  claim if @is_intact() { (old self).is_intact() and time_of(@reader) == now }
+  claim every id: Id { @is_watched(id) == (old self).is_watched(id) }
+
+  // Each watched value is current from now until the wake time.
+  claim if @is_intact() {
+    every id, _ in @watched.reported {
+      @node(id) is some(node)
+        and not node.is_suspect
+        and node.span.has(now)
+        and if node.span.expiry() is some(expiry) {
+          result.wake is some(wake) and wake <= expiry
+        } else {
+          true
+        }
+    }
+  }
+
+  // The wake time is still to come, and a watched value expires then.
+  claim if @is_intact() and result.wake is some(wake) {
+    wake > now and any id, _ in @watched.reported { @node(id)?.span.expiry() == wake }
+  }
+
+  // It reports the watched values that are new or have changed since the last refresh, and no
+  // others.
+  claim if @is_intact() {
+    every id: Id {
+      result.changed.has(id)
+        == ((old @watched.reported).get(id) is some(version) and version != @node(id)?.version)
+    }
+  }
+
+  // A value that was already good for `now` is left alone.
+  claim if @is_intact() { nodes_of(@reader).follows(nodes_of(old @reader), now, none) }
+  claim @watched.pending.is_empty()
+
   reader.move_to(edit @reader, now)
 
   // Values mostly read older ones, so starting with the oldest keeps a long chain from recursing.
   var changed = Set<Id>()
-  for id in @watched.take_due(now) {
+  due = @watched.take_due(now)
+  for done, id in due {
+    invariant @watched.pending.is_empty()
+    invariant every other: Id {
+      @watched.reported.has(other) == (old @watched.reported).has(other)
+    }
+
+    invariant if is_intact(@reader) {
+      is_intact(old @reader)
+        and time_of(@reader) == now
+        and nodes_of(@reader).follows(nodes_of(old @reader), now, none)
+    }
+
+    invariant if is_intact(@reader) {
+      every other, was in old @watched.reported {
+        if due.has(other) and not due[..done].has(other) {
+          @watched.reported.get(other) == some(was)
+        } else {
+          is_settled(@reader, @watched, other)
+        }
+      }
+    }
+
+    invariant if is_intact(@reader) {
+      every other: Id {
+        changed.has(other) == ((old @watched.reported).get(other) != @watched.reported.get(other))
+      }
+    }
+
     reader.update(edit @reader, id)
     node = nodes_of(@reader).at(id)
     if @watched.report(id, node.version, node.span) { changed.add(id) }

@@ -368,6 +368,16 @@ test "an input from another graph can't overwrite a derived value that has its i
   expect report.contains("a derived value can't be set")
 }
 
+test "an edit is reported even for an input that was watched by another graph's cell" {
+  var graph = Graph.new(noon), other = Graph.new(noon)
+  number = graph.input(1)
+  mixed_up = other.helper(minutes_left(_, noon))
+  graph.watch(mixed_up)
+  graph.refresh(noon)
+  graph.set(number, 2)
+  expect graph.refresh(noon).has_changed(mixed_up) and graph.get(mixed_up) == 2
+}
+
 fn any_true(edit now: Reader, flags: Input<List<Derived<Bool>>>) -> Bool {
   now.get(flags).any(flag => now.get(flag))
 }

@@ -112,6 +112,18 @@ pub spec fn Nodes.has_current(self, id: Id, version: Version, time: Moment) -> B
   @by_id.get(id) is some(node) and node.is_current(time) and node.version == version
 }
 
+// Whether the nodes other than `changed` are the ones that there were, and are as they were except
+// that the `suspects` are now suspect.
+pub spec fn Nodes.has_others_of(self, before: Nodes, changed: Id, suspects: [Id]) -> Bool {
+  (every id: Id { id == changed or @by_id.has(id) == before.by_id.has(id) })
+    and (every id, node in @by_id {
+      id == changed
+        or (before.by_id.get(id) is some(was)
+          and node.has_result_of(was)
+          and node.is_suspect == (was.is_suspect or suspects.has(id)))
+    })
+}
+
 // Whether these could be the earlier nodes after some were brought up to date at `time`. That
 // leaves alone the ones that were current, and the ones whose updates were already under way, but
 // `own`.
@@ -148,9 +160,16 @@ pub fn Nodes.at(self, id: Id) -> read Node {
   @by_id.get(id) else panic("the cell was removed, or is from another graph")
 }
 
-pub fn Nodes.add_input(edit self, take value: List<u8>) -> Id { @add(Node { value }) }
+pub fn Nodes.add_input(edit self, take value: List<u8>) -> Id {
+  claim not (old @by_id).has(result) and @has_others_of(old self, result, [])
+  claim @by_id.get(result)?.value == value
+
+  @add(Node { value })
+}
 
 pub fn Nodes.add_derived(edit self, take formula: Formula) -> Id {
+  claim not (old @by_id).has(result) and @has_others_of(old self, result, [])
+
   @add(Node { is_suspect: true, formula })
 }
 
@@ -167,6 +186,8 @@ fn Nodes.add(edit self, take node: Node) -> Id {
 
 // Removes a node if it's there, and returns the nodes that have become suspect.
 pub fn Nodes.remove(edit self, id: Id) -> List<Id> {
+  claim not @by_id.has(id) and @has_others_of(old self, id, result)
+
   if not @has(id) { return [] }
   proof sources_are_trusted(@by_id)
   suspects = suspect_readers(edit @by_id, id)
@@ -176,16 +197,21 @@ pub fn Nodes.remove(edit self, id: Id) -> List<Id> {
   suspects
 }
 
-// Edits an input, and returns the nodes that have become suspect.
+// Edits an input. If it changes, this returns it and the nodes that have become suspect.
 pub fn Nodes.set(edit self, id: Id, take value: List<u8>) -> List<Id> {
+  claim (old @by_id).get(id) is some(was) and was.is_input()
+  claim @by_id.get(id)?.value == value and @has_others_of(old self, id, result)
+  claim result.has(id) or identical(self, old self)
+
   node = @at(id)
   if not node.is_input() { panic("a derived value can't be set") }
   if node.value == value { return [] }
   proof sources_are_trusted(@by_id)
   @by_id[id].store(value)
-  suspects = suspect_readers(edit @by_id, id)
+  var affected = suspect_readers(edit @by_id, id)
   proof others_stay_up_to_date(old @by_id, @by_id, id)
-  suspects
+  affected.push(id)
+  affected
 }
 
 // Lends out a node's formula until `finish_update`.

@@ -43,6 +43,9 @@ pub spec fn Reader.follows(self, before: Reader) -> Bool {
     })
 }
 
+pub spec fn is_intact(reader: Reader) -> Bool { reader.is_intact }
+pub spec fn time_of(reader: Reader) -> Moment { reader.time }
+
 pub fn new(time: Moment) -> Reader { Reader { time, nodes: Nodes.new(), run: Trace {} } }
 
 pub fn move_to(edit reader: Reader, time: Moment) { reader.time = time }
