@@ -44,6 +44,14 @@ pub unique type Graph { reader: Reader, watched: Watchlist }
     }
   }
 
+  // Only a refresh moves the time, or takes a change as reported.
+  claim every pub method except [refresh] {
+    if is_intact(@reader) { time_of(@reader) == time_of(old @reader) }
+  }
+  claim every pub method except [refresh, unwatch, remove] {
+    every id, version in old @watched.reported { @watched.reported.get(id) == some(version) }
+  }
+
 // Whether every computation has done no more than call its Reader's methods, which is all it can
 // do.
 internal spec fn Graph.is_intact(self) -> Bool { is_intact(@reader) }
@@ -119,11 +127,21 @@ pub fn Graph.watch<T>(edit self, value: Derived<T>) {
 }
 
 // Turns a value into a helper, as when its label has scrolled out of sight.
-pub fn Graph.unwatch<T>(edit self, value: Derived<T>) { @watched.remove(value.id) }
+pub fn Graph.unwatch<T>(edit self, value: Derived<T>) {
+  claim not @is_watched(value.id)
+  claim every other: Id { other == value.id or @watched.keeps(old @watched, other) }
+
+  @watched.remove(value.id)
+}
 
 // Frees a cell, if it's still there. Reading it afterward panics, so before the next read or
 // refresh, also remove the values that would read it, or edit them so that they don't.
 pub fn Graph.remove<T, Kind>(edit self, cell: Cell<T, Kind>) {
+  claim @node(cell.id) is none and not @is_watched(cell.id)
+  claim every other: Id {
+    other == cell.id or @watched.reported.get(other) == (old @watched.reported).get(other)
+  }
+
   @watched.remove(cell.id)
   @watched.reconsider(nodes_of(edit @reader).remove(cell.id))
 }
