@@ -10,7 +10,7 @@ import ./cells { Cell, Id }
 import ./comparisons
 import ./intervals { Rounding, rounds_to }
 import ./local_time { Hours, is_in_calendar, is_open_at }
-import ./nodes { Formula, Nodes, Trace, follows_through }
+import ./nodes { Formula, Nodes, Trace, follows_through, still_follows, still_holds }
 import ./span { Reading }
 import ./windows { Window }
 
@@ -245,7 +245,13 @@ fn compute(edit reader: Reader, id: Id, formula: Formula) {
   reader.is_intact = proof_only(reader.follows(before))
   spec run = reader.run
   spec outcome = value
+  spec ran = reader.nodes
+  prove if reader.is_intact { run.holds_at(reader.time, ran) }
   reader.nodes.record_run(id, value, replace(edit reader.run, outer))
+  proof if reader.is_intact {
+    still_follows(before.nodes, ran, reader.nodes, reader.time, id)
+    still_holds(run, ran, reader.nodes, reader.time, id)
+  }
 
   // No claim can name what the formula did, so this says that all of it is kept.
   prove reader.nodes.at(id).value == outcome and identical(reader.nodes.at(id).last_run, some(run))

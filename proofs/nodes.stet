@@ -89,3 +89,15 @@ pub proof fn follows_through(first: Nodes, middle: Nodes, last: Nodes, time: Mom
   require middle.follows(first, time, none) and last.follows(middle, time, id)
   claim last.follows(first, time, none)
 }
+
+// The same, from partway through that update.
+pub proof fn still_follows(first: Nodes, middle: Nodes, last: Nodes, time: Moment, id: Id) {
+  require middle.follows(first, time, none) and last.follows(middle, time, id)
+  claim last.follows(first, time, id)
+}
+
+// Bringing nodes up to date doesn't disturb a run that holds.
+pub proof fn still_holds(run: Trace, before: Nodes, after: Nodes, time: Moment, id: Id) {
+  require run.holds_at(time, before) and after.follows(before, time, id)
+  claim run.holds_at(time, after)
+}
