@@ -52,8 +52,7 @@ pub unique type Graph { reader: Reader, watched: Watchlist }
     every id, version in old @watched.reported { @watched.reported.get(id) == some(version) }
   }
 
-// Whether every computation has done no more than call its Reader's methods, which is all it can
-// do.
+// What the claims suppose of computations: that they've only called their Reader's methods.
 internal spec fn Graph.is_intact(self) -> Bool { is_intact(@reader) }
 
 internal spec fn Graph.node(self, id: Id) -> Node? { nodes_of(@reader).by_id.get(id) }

@@ -71,17 +71,8 @@ pub fn is_open(now: Moment, schedule: [Hours], place: Zone) -> Reading<Bool> {
 
   offset = offset_at(now, place)
   var closed = offset.span
-  for i, hours in schedule {
+  for hours in schedule {
     invariant closed.has(now) and offset.span.covers(closed)
-    invariant every at: Moment {
-      if closed.has(at) {
-        every earlier in schedule[..i] {
-          every weekday in earlier.days {
-            not earlier.are_open_from(weekday, wall_clock(at, place))
-          }
-        }
-      }
-    }
 
     spec before = closed
     for j, weekday in hours.days {

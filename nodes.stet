@@ -44,6 +44,7 @@ pub type Node {
 
 // It's unique so that nothing which holds it, such as a Reader, can be copied.
 pub unique type Nodes { pub readonly by_id: Map<Id, Node>, next_id: Int }
+  // A node that isn't suspect can be trusted throughout its span, and an edit can reach it.
   claim every _, node in @by_id { node.is_suspect or node.is_up_to_date(@by_id) }
   claim is_linked(@by_id)
 
@@ -124,9 +125,8 @@ pub spec fn Nodes.has_others_of(self, before: Nodes, changed: Id, suspects: [Id]
     })
 }
 
-// Whether these could be the earlier nodes after some were brought up to date at `time`. That
-// leaves alone the ones that were current, and the ones whose updates were already under way, but
-// `own`.
+// Whether these could be the earlier nodes after some were brought up to date at `time`. It leaves
+// alone any that were current, and any whose update was under way, unless it's the caller's `own`.
 pub spec fn Nodes.follows(self, before: Nodes, time: Moment, own: Id?) -> Bool {
   (every id: Id { @by_id.has(id) == before.by_id.has(id) })
     and (every id, was in before.by_id {
@@ -179,7 +179,6 @@ fn Nodes.add(edit self, take node: Node) -> Id {
   id = Id(@next_id)
   @next_id += 1
   @by_id[id] = node
-  proof sources_are_trusted(old @by_id)
   proof others_stay_up_to_date(old @by_id, @by_id, id)
   id
 }

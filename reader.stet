@@ -202,6 +202,8 @@ pub fn update(edit reader: Reader, id: Id) {
   if reader.nodes.at(id).is_current(reader.time) { return }
 
   formula = reader.nodes.begin_update(id)
+
+  // After each step, the nodes still follow from those that this call was given.
   spec begun = reader.nodes
   is_unchanged = would_repeat(edit reader, id)
   spec checked = reader.nodes

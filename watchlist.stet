@@ -58,7 +58,6 @@ pub fn Watchlist.reconsider(edit self, affected: [Id]) {
   }
 
   for done, id in affected {
-    invariant identical(@reported, old @reported)
     invariant every other, _ in @reported {
       if affected[..done].has(other) { @pending.has(other) } else { @keeps(old self, other) }
     }
@@ -82,7 +81,6 @@ pub fn Watchlist.take_due(edit self, now: Moment) -> List<Id> {
   }
 
   while @timetable.find_expired(now) is some(id) {
-    invariant identical(@reported, old @reported)
     invariant every other: Id {
       @keeps(old self, other)
         or (@pending.has(other)

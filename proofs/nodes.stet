@@ -2,22 +2,6 @@
 
 part of nodes
 
-// A change leaves a node up to date if it leaves that node and its sources alone.
-proof fn stays_up_to_date(before: Map<Id, Node>, after: Map<Id, Node>, id: Id) {
-  require before.has(id) and after.has(id)
-  require after[id].has_result_of(before[id]) and before[id].is_up_to_date(before)
-  require every source, was in before {
-    if before[id].has_read(source) and not was.is_suspect {
-      after.get(source) is some(node) and node.has_result_of(was) and not node.is_suspect
-    }
-  }
-
-  claim after[id].is_up_to_date(after)
-
-  unfold before[id].is_up_to_date(before)
-  unfold after[id].is_up_to_date(after)
-}
-
 // A node that's up to date has only sources that aren't suspect, and whose spans cover its own.
 proof fn sources_are_trusted(by_id: Map<Id, Node>) {
   require every _, node in by_id { node.is_suspect or node.is_up_to_date(by_id) }
@@ -56,8 +40,6 @@ proof fn others_stay_up_to_date(before: Map<Id, Node>, after: Map<Id, Node>, cha
 
   claim every id, node in after {
     if id != changed and not node.is_suspect { node.is_up_to_date(after) }
-  } by {
-    stays_up_to_date(before, after, id)
   }
 }
 
