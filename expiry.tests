@@ -55,6 +55,9 @@ test "an edit isn't missed while the clock is away from a value's span" {
   late = graph.input(20)
   price = graph.derive(offer(_, early, late))
   pair = graph.derive(doubled(_, price))
+
+  // If it's watched, each refresh updates it. If it isn't, it keeps its first span throughout.
+  if each(true, false) { graph.unwatch(pair) }
   expect graph.get(pair) == 20
 
   graph.refresh(noon)
