@@ -96,7 +96,7 @@ pub fn Watchlist.take_due(edit self, now: Moment) -> List<Id> {
 
 // Puts a value that was due back in the timetable, and returns whether its version is a new one.
 pub fn Watchlist.report(edit self, id: Id, version: Version, span: Span) -> Bool {
-  proved require @pending.is_empty()
+  require @pending.is_empty()
   claim (old @reported).get(id) is some(was) and result == (was != version)
   claim @reported.get(id) == some(some(version))
     and @timetable.spans.get(id) == span
