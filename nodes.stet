@@ -23,6 +23,8 @@ pub spec fn Trace.holds_at(self, time: Moment, nodes: Nodes) -> Bool {
   @span.has(time) and every id, version in @reads { nodes.has_current(id, version, time) }
 }
 
+fn Trace.has_sources_of(self, other: Trace) -> Bool { other.reads.all((id, _) => @reads.has(id)) }
+
 pub type Formula = fn(edit Reader) -> List<u8>
 
 pub type Node {
@@ -234,22 +236,21 @@ pub fn Nodes.begin_update(edit self, id: Id) -> Formula {
 
 // Keeps the outcome of a new run of a formula that's been lent out.
 pub fn Nodes.record_run(edit self, id: Id, take value: List<u8>, take run: Trace) {
-  require @at(id).is_suspect
   claim every time: Moment { @follows(old self, time, id) }
   claim @by_id.get(id) is some(node) and node.value == value and identical(node.last_run, some(run))
   claim @by_id[id].is_being_updated() == (old @by_id)[id].is_being_updated()
 
   proof sources_are_trusted(@by_id)
+  edit node = @by_id[id]
+  if not node.is_suspect { panic("a run is recorded outside an update") }
+  node.store(value)
+  proof stays_linked(old @by_id, @by_id, id)
   replace_run(edit @by_id, id, run)
-  spec linked = @by_id
-  @by_id[id].store(value)
-  proof stays_linked(linked, @by_id, id)
   proof others_stay_up_to_date(old @by_id, @by_id, id)
 }
 
 // Takes the formula back, once everything that its last run read is current.
 pub fn Nodes.finish_update(edit self, id: Id, take formula: Formula) {
-  require @at(id).is_suspect
   claim every time: Moment { @follows(old self, time, id) }
   claim @by_id.get(id) is some(node)
     and not node.is_suspect
@@ -261,7 +262,9 @@ pub fn Nodes.finish_update(edit self, id: Id, take formula: Formula) {
   }
 
   proof sources_are_trusted(@by_id)
-  run = @at(id).last_run else panic("an update runs a formula that has never run")
+  own = @at(id)
+  if not own.is_suspect { panic("an update is finished twice") }
+  run = own.last_run else panic("an update runs a formula that has never run")
   var span = run.span
   for source, version in run.reads {
     invariant run.span.covers(span)
@@ -300,19 +303,29 @@ fn replace_run(edit by_id: Map<Id, Node>, id: Id, take run: Trace) {
   proved require is_linked(by_id) and by_id.has(id)
   claim is_linked(by_id)
   claim every other: Id { by_id.has(other) == (old by_id).has(other) }
-  claim every source, _ in run.reads { by_id.has(source) }
+  claim every source, _ in run.reads { by_id.has(source) or (old by_id)[id].has_read(source) }
   claim every other, was in old by_id {
-    by_id.get(other) is some(node)
-      and node.value == was.value
-      and node.version == was.version
-      and node.span == was.span
-      and node.is_suspect == was.is_suspect
-      and (node.formula is none) == (was.formula is none)
-      and identical(node.last_run, if other == id { some(run) } else { was.last_run })
+    other == id or (by_id.get(other) is some(node) and node.is_same_as(was))
   }
 
-  if by_id[id].last_run.take() is some(earlier) { unlink(edit by_id, id, earlier, kept: run) }
+  claim by_id.get(id) is some(node) and node.is_same_as(Node { ..(old by_id)[id], last_run: run })
+
+  // Most runs read the same nodes as the one before.
+  edit own = by_id[id]
+  if own.last_run is some(earlier) and earlier.has_sources_of(run) and run.has_sources_of(earlier) {
+    own.last_run = run
+    proof stays_linked(old by_id, by_id, id)
+    return
+  }
+
+  if own.last_run.take() is some(earlier) { unlink(edit by_id, id, earlier, kept: run) }
   link(edit by_id, id, run)
+
+  // This step only makes the proof quicker.
+  prove every other, was in old by_id {
+    other == id or (by_id.get(other) is some(node) and node.is_same_as(was))
+  }
+
   by_id[id].last_run = run
   proof stays_linked(old by_id, by_id, id)
 }
