@@ -21,5 +21,5 @@
 - A newly watched value is reported as changed by the next refresh. A value that changed and changed back between two refreshes may be too.
 - Changed values are listed in the order that they were made.
 - Two values count as the same only if they encode the same, so reordering a Map or a Set is an edit.
-- Removing or unwatching twice does nothing more. Setting or watching a removed cell panics.
+- Removing or unwatching twice does nothing more. Setting or watching a removed cell panics, and so does setting a derived value by way of an input from another graph.
 - `today` stops at the ends of the years 0 to 9999.

@@ -64,14 +64,43 @@ Ask only what you need, since each answer that expires is a wakeup. To choose be
 A refresh looks only at the values that have expired or that an edit reaches, and at what those read. With 100,000 labels, a wakeup that changes one takes about 0.5 µs, computing them all takes 70 ms, and they use about 60 MB. Each value keeps its own copy of its function's arguments, so share a large one, such as a Zone, with `Frozen.of`. Helpers that read each other nest like function calls. A chain of 100,000 fits in a native program's stack.
 
 ## What's proved
-- The comparisons, `since`, `until` and `is_in` give the right answer, and limit the computation to times at which that answer is still right, before now as well as after.
-- The expiry that's worked out for each of those answers isn't early: the answer really does change then. That nothing shortens it on its way to the wake time is only tested.
-- The timetable of watched values finds one whose limits leave out the new time whenever there is one, and its wake time is exactly the earliest of their expiries.
+These are about calls that return. A value's *limits* are the first and last moments for which its result is kept.
+
+**Readings of the clock** (reader.stet, and a file for each kind)
+- The comparisons, `since`, `until`, `is_in` and `is_open` give the right answer, and limit the computation to times at which that answer is still right, before now as well as after. So does `today`, in the years 0 to 9999. `is_open` and `today` take lib/zone's word for a zone's offsets and dates.
+- The expiry that's worked out for a comparison, `since`, `until` or `is_in` isn't early: the answer really does change then.
+
+**Carrying limits and edits from one value to the next** (nodes.stet and reader.stet)
+- A result is only reused while the time is within the limits of its own readings, and every value that it read is still there, unchanged and good for that time. That holds however indirect the reads are, and after any edits, removals and moves of the clock. `get` returns such a result, or a new one.
+- A value expires only when its last run's readings do, or a value that this run read. So a branch that only an earlier run took can't wake the program.
+- A computation runs only if it never has, if one of its readings has expired, or if a value that it read has changed or been removed.
+- Once one of a value's own readings has expired, checking whether its result can be reused computes none of the values that it read.
+
+**Refreshing** (expiry.stet and proved.stet)
+- After a refresh, every watched value is good from the supplied time until the wake time. A second refresh at any moment between them, with no edit, changes no watched value and reports none.
+- The wake time is later than the supplied time, and is exactly the earliest expiry of a watched value.
+- A refresh reports each watched value that's newly watched or whose result has changed since the last refresh, even if it changed back, and no others.
+
+### Where the proofs stop
+A computation is your code, so the proofs know nothing about it. Those of the last two groups suppose that it only calls its Reader's methods (`is_intact` in reader.stet), and each method is proved to keep to what's supposed. That a reused result equals a fresh one also takes a computation to give the same result for the same answers, and a value to decode as what was encoded.
+
+No test or claim here shows that a computation has no other way to read the time or a value. That rests on these, which the compiler enforces only while they stay as they are:
+- A computation is a stored function, which can't use a port such as the Clock.
+- The Reader's fields are private, and each of its methods that returns something records it. A field that's made `pub` doesn't compile, but nothing would notice one that's made `pub readonly`, or a new method that gives out the time.
+- reader.stet isn't a `pub module`, so users can't call its plain functions, such as `get_unrecorded`.
+- A Reader can't be copied as long as either it or its Nodes is `unique`.
+
+## What's checked at run time
+Each of these panics if it's false:
+- A unit or a period is positive.
+- A cell that's read, set or watched hasn't been removed, and no value depends on itself.
+- A cell that's set is an input. `set`'s signature also rules out a derived value of the same graph.
+- When an update ends, no value that it read has changed since. The proofs in nodes.stet use this check, so that they needn't suppose anything of a computation.
 
 ## What's only tested
-Carrying the limits and edits from one value to the next isn't proved, so these three promises as a whole are tested:
-- No watched value changes before the wake time unless an input is edited.
-- Every read matches a fresh computation at the supplied time, even after the clock moves backward.
-- A branch that wasn't taken never causes a wakeup.
+- The whole promise, that every read equals a fresh computation at the supplied time. That includes running the right function for each value, and keeping its arguments.
+- That a branch which isn't taken is never run, beyond the one check above.
+- That the Reader records no more than a computation asked, so that nothing brings an expiry forward, and how soon `is_open` and `today` expire.
+- That a correct program never panics or hangs, the order of the changed values, and the speed.
 
-tests/model.tests runs generated graphs beside a model that computes everything afresh, and compares each value, reported change and wake time. `is_open` and `today` are compared with lib/zone's wall clock around clock changes. Removal, and how often computations run, are tested by examples. That a unit or a period is positive is checked at run time.
+tests/model.tests runs generated graphs beside a model that computes everything afresh, and compares each value, reported change and wake time. Those graphs use every kind of reading, move the clock both ways, add and remove cells, and have branches that panic if they're run. `is_open` and `today` are also compared with lib/zone's wall clock around clock changes. test/scale.stet runs graphs of 100,000 values, including the chain of helpers.
