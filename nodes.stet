@@ -314,7 +314,6 @@ fn replace_run(edit by_id: Map<Id, Node>, id: Id, take run: Trace) {
   edit own = by_id[id]
   if own.last_run is some(earlier) and earlier.has_sources_of(run) and run.has_sources_of(earlier) {
     own.last_run = run
-    proof stays_linked(old by_id, by_id, id)
     return
   }
 

@@ -213,6 +213,8 @@ pub fn update(edit reader: Reader, id: Id) {
 
   if not is_unchanged { compute(edit reader, id, formula) }
   spec computed = reader.nodes
+
+  // A run changes only this node, and those that it brings up to date.
   proof if reader.is_intact {
     follows_through(old reader.nodes, checked, computed, reader.time, id)
   }
