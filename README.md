@@ -61,7 +61,7 @@ Ask only what you need, since each answer that expires is a wakeup. To choose be
 - **Reading a removed cell panics,** and so does a value that depends on itself.
 
 ## Speed
-A refresh looks only at the values that have expired or that an edit reaches, and at what those read. With 100,000 labels, a wakeup that changes one takes about 0.5 µs, computing them all takes 70 ms, and they use about 60 MB. Each value keeps its own copy of its function's arguments, so share a large one, such as a Zone, with `Frozen.of`. Helpers that read each other nest like function calls. A chain of 100,000 fits in a native program's stack.
+A refresh looks only at the values that have expired or that an edit reaches, and at what those read. A helper that nobody reads any more is visited once, and then costs no time. With 100,000 labels, a wakeup that changes one takes about 1 µs, computing them all takes 100 ms, and they use about 60 MB. Each value keeps its own copy of its function's arguments, so share a large one, such as a Zone, with `Frozen.of`. Helpers that read each other nest like function calls. A chain of 100,000 fits in a native program's stack.
 
 ## What's proved
 These are about calls that return. A value's *limits* are the first and last moments for which its result is kept.
@@ -103,4 +103,4 @@ Each of these panics if it's false:
 - That the Reader records no more than a computation asked, so that nothing brings an expiry forward, and how soon `is_open` and `today` expire.
 - That a correct program never panics or hangs, the order of the changed values, and the speed.
 
-tests/model.tests runs generated graphs beside a model that computes everything afresh, and compares each value, reported change and wake time. Those graphs use every kind of reading, move the clock both ways, add and remove cells, and have branches that panic if they're run. `is_open` and `today` are also compared with lib/zone's wall clock around clock changes. test/scale.stet runs graphs of 100,000 values, including the chain of helpers.
+tests/model.tests runs generated graphs beside a model that computes everything afresh, and compares each value, reported change and wake time. Those graphs use every kind of reading, move the clock both ways, add and remove cells, and have branches that panic if they're run. `is_open` and `today` are also compared with lib/zone's wall clock around clock changes. test/scale.stet runs graphs of 100,000 values, including the chain of helpers. test/idle.stet checks that values which a call has no need of don't slow it down.

@@ -23,8 +23,6 @@ pub spec fn Trace.holds_at(self, time: Moment, nodes: Nodes) -> Bool {
   @span.has(time) and every id, version in @reads { nodes.has_current(id, version, time) }
 }
 
-fn Trace.has_sources_of(self, other: Trace) -> Bool { other.reads.all((id, _) => @reads.has(id)) }
-
 pub type Formula = fn(edit Reader) -> List<u8>
 
 pub type Node {
@@ -38,6 +36,9 @@ pub type Node {
 
   pub readonly last_run: Trace? = none,
   pub readonly is_suspect: Bool = false,
+
+  // The nodes to make suspect when this one changes. That empties it, and each adds itself again
+  // when it's next updated. So one that nobody reads is visited once, and not at every change.
   readers: Set<Id> = Set(),
 
   // An input has none, and nor does a derived value while it's being updated.
@@ -87,11 +88,20 @@ pub spec fn Node.is_up_to_date(self, by_id: Map<Id, Node>) -> Bool {
       or any id, _ in run.reads { by_id.get(id)?.span.last == @span.last })
 }
 
-// Whether each node's `readers` are exactly the nodes whose last run read it.
+// Whether a node is rightly in or out of a source's `readers`. It's in if it read the source and
+// isn't suspect, and out if it didn't or its formula is lent out.
+spec fn is_rightly_listed(node: Node?, source: Id, is_listed: Bool) -> Bool {
+  if is_listed {
+    node is some(reader) and reader.has_read(source) and reader.formula is not none
+  } else {
+    not (node is some(reader) and reader.has_read(source) and not reader.is_suspect)
+  }
+}
+
 spec fn is_linked(by_id: Map<Id, Node>) -> Bool {
   every id, node in by_id {
     every reader: Id {
-      node.readers.has(reader) == (by_id.get(reader) is some(other) and other.has_read(id))
+      is_rightly_listed(by_id.get(reader), id, node.readers.has(reader))
     }
   }
 }
@@ -154,6 +164,13 @@ pub fn Node.read_at(self, position: Int) -> (Id, Version) {
   (run.reads.key_at(position), run.reads.value_at(position))
 }
 
+// Returns the nodes that the last run read.
+fn Node.sources(self) -> List<Id> {
+  claim every id: Id { result.has(id) == @has_read(id) }
+
+  if @last_run is some(run) { run.reads.keys() } else { [] }
+}
+
 pub fn Nodes.new() -> Nodes { Nodes { by_id: Map(), next_id: 0 } }
 
 pub fn Nodes.has(self, id: Id) -> Bool { @by_id.has(id) }
@@ -192,8 +209,10 @@ pub fn Nodes.remove(edit self, id: Id) -> List<Id> {
   if not @has(id) { return [] }
   proof sources_are_trusted(@by_id)
   suspects = suspect_readers(edit @by_id, id)
-  if @by_id.swap_remove(id)?.last_run is some(run) { unlink(edit @by_id, id, run, kept: Trace {}) }
-  proof stays_linked(old @by_id, @by_id, id)
+  spec marked = @by_id
+  unlink(edit @by_id, id)
+  _ = @by_id.swap_remove(id)
+  proof stays_linked(marked, @by_id, id)
   proof others_stay_up_to_date(old @by_id, @by_id, id)
   suspects
 }
@@ -224,12 +243,11 @@ pub fn Nodes.begin_update(edit self, id: Id) -> Formula {
   }
 
   proof sources_are_trusted(@by_id)
-  edit node = @by_id[id]
-  formula = node.formula.take() else panic("a derived value depends on itself")
 
   // The node's readers have expired too, but the clock could return to their spans. By then this
   // node may read other inputs, and an edit to its old ones would no longer reach them.
-  if not replace(edit node.is_suspect, true) { _ = suspect_readers(edit @by_id, id) }
+  if not replace(edit @by_id[id].is_suspect, true) { _ = suspect_readers(edit @by_id, id) }
+  formula = take_formula(edit @by_id, id)
   proof others_stay_up_to_date(old @by_id, @by_id, id)
   formula
 }
@@ -240,12 +258,16 @@ pub fn Nodes.record_run(edit self, id: Id, take value: List<u8>, take run: Trace
   claim @by_id.get(id) is some(node) and node.value == value and identical(node.last_run, some(run))
   claim @by_id[id].is_being_updated() == (old @by_id)[id].is_being_updated()
 
+  if run.reads.any((source, _) => Int(source) >= @next_id) { panic("a run read an unknown cell") }
   proof sources_are_trusted(@by_id)
   edit node = @by_id[id]
-  if not node.is_suspect { panic("a run is recorded outside an update") }
+  if not node.is_suspect or node.formula is not none {
+    panic("a run is recorded outside an update")
+  }
+
   node.store(value)
+  node.last_run = run
   proof stays_linked(old @by_id, @by_id, id)
-  replace_run(edit @by_id, id, run)
   proof others_stay_up_to_date(old @by_id, @by_id, id)
 }
 
@@ -291,42 +313,31 @@ pub fn Nodes.finish_update(edit self, id: Id, take formula: Formula) {
     span = span.intersection(other.span)
   }
 
+  link(edit @by_id, id)
   edit node = @by_id[id]
   node.span = span
   node.is_suspect = false
   node.formula = formula
+  proof stays_linked(old @by_id, @by_id, id)
   proof others_stay_up_to_date(old @by_id, @by_id, id)
 }
 
-// Gives a node a new last run, and moves it from its old sources' readers to its new ones'.
-fn replace_run(edit by_id: Map<Id, Node>, id: Id, take run: Trace) {
-  proved require is_linked(by_id) and by_id.has(id)
+// Takes a suspect node's formula, and its place among the readers of its sources.
+fn take_formula(edit by_id: Map<Id, Node>, id: Id) -> Formula {
+  proved require is_linked(by_id) and by_id.get(id) is some(node) and node.is_suspect
   claim is_linked(by_id)
   claim every other: Id { by_id.has(other) == (old by_id).has(other) }
-  claim every source, _ in run.reads { by_id.has(source) or (old by_id)[id].has_read(source) }
   claim every other, was in old by_id {
     other == id or (by_id.get(other) is some(node) and node.is_same_as(was))
   }
 
-  claim by_id.get(id) is some(node) and node.is_same_as(Node { ..(old by_id)[id], last_run: run })
+  claim (old by_id)[id].formula is not none
+  claim by_id.get(id) is some(node) and node.is_same_as(Node { ..(old by_id)[id], formula: none })
 
-  // Most runs read the same nodes as the one before.
-  edit own = by_id[id]
-  if own.last_run is some(earlier) and earlier.has_sources_of(run) and run.has_sources_of(earlier) {
-    own.last_run = run
-    return
-  }
-
-  if own.last_run.take() is some(earlier) { unlink(edit by_id, id, earlier, kept: run) }
-  link(edit by_id, id, run)
-
-  // This step only makes the proof quicker.
-  prove every other, was in old by_id {
-    other == id or (by_id.get(other) is some(node) and node.is_same_as(was))
-  }
-
-  by_id[id].last_run = run
+  unlink(edit by_id, id)
+  formula = by_id[id].formula.take() else panic("a derived value depends on itself")
   proof stays_linked(old by_id, by_id, id)
+  formula
 }
 
 // Whether the nodes are the same, apart from which of them list `reader`.
@@ -342,49 +353,48 @@ spec fn only_links_differ(before: Map<Id, Node>, after: Map<Id, Node>, reader: I
     })
 }
 
-// Adds a reader to each of a run's sources.
-fn link(edit by_id: Map<Id, Node>, reader: Id, run: Trace) {
+// Adds a node to the readers of its sources.
+fn link(edit by_id: Map<Id, Node>, reader: Id) {
   claim only_links_differ(old by_id, by_id, reader)
-  claim every id, _ in run.reads { by_id.has(id) }
   claim every id, node in by_id {
-    node.readers.has(reader) == ((old by_id)[id].readers.has(reader) or run.reads.has(id))
+    node.readers.has(reader)
+      == ((old by_id)[id].readers.has(reader) or (old by_id)[reader].has_read(id))
   }
 
-  for source, _ in run.reads {
+  sources = by_id[reader].sources()
+  for done, source in sources {
     invariant only_links_differ(old by_id, by_id, reader)
-    invariant every id, _ in run.reads { _rest.has(id) or by_id.has(id) }
     invariant every id, node in by_id {
-      node.readers.has(reader)
-        == ((old by_id)[id].readers.has(reader) or (run.reads.has(id) and not _rest.has(id)))
+      node.readers.has(reader) == ((old by_id)[id].readers.has(reader) or sources[..done].has(id))
     }
 
     by_id[source].readers.add(reader)
   }
 }
 
-// Takes a reader from those of a run's sources that `kept` didn't read. Some may have been removed.
-fn unlink(edit by_id: Map<Id, Node>, reader: Id, run: Trace, kept: Trace) {
+// Takes a node from the readers of its sources, some of which may have been removed.
+fn unlink(edit by_id: Map<Id, Node>, reader: Id) {
   claim only_links_differ(old by_id, by_id, reader)
   claim every id, node in by_id {
     node.readers.has(reader)
-      == ((old by_id)[id].readers.has(reader) and (kept.reads.has(id) or not run.reads.has(id)))
+      == ((old by_id)[id].readers.has(reader) and not (old by_id)[reader].has_read(id))
   }
 
-  for source, _ in run.reads {
+  sources = by_id[reader].sources()
+  for done, source in sources {
     invariant only_links_differ(old by_id, by_id, reader)
     invariant every id, node in by_id {
       node.readers.has(reader)
-        == ((old by_id)[id].readers.has(reader)
-          and (kept.reads.has(id) or not run.reads.has(id) or _rest.has(id)))
+        == ((old by_id)[id].readers.has(reader) and not sources[..done].has(id))
     }
 
-    if kept.reads.has(source) { continue }
     if edit by_id.get(source) is some(node) { _ = node.readers.swap_remove(reader) }
   }
 }
 
-// Whether the nodes are the same, except that those in `marked` have become suspect.
-spec fn only_marked(before: Map<Id, Node>, after: Map<Id, Node>, marked: [Id]) -> Bool {
+// Whether the nodes are the same, except that those in `marked` have become suspect, and that they
+// and `origin` have no readers left.
+spec fn only_marked(before: Map<Id, Node>, after: Map<Id, Node>, origin: Id, marked: [Id]) -> Bool {
   (every id: Id { after.has(id) == before.has(id) })
     and (every id: Id {
       if marked.has(id) { before.has(id) }
@@ -392,7 +402,10 @@ spec fn only_marked(before: Map<Id, Node>, after: Map<Id, Node>, marked: [Id]) -
     and (every id, node in after {
       before.get(id) is some(was)
         and node.has_result_of(was)
-        and identical(node.readers, was.readers)
+        and (every reader: Id {
+          node.readers.has(reader)
+            == (was.readers.has(reader) and id != origin and not marked.has(id))
+        })
         and node.is_suspect == (was.is_suspect or marked.has(id))
     })
 }
@@ -407,7 +420,7 @@ fn suspect_readers(edit by_id: Map<Id, Node>, id: Id) -> List<Id> {
     }
   }
 
-  claim only_marked(old by_id, by_id, result)
+  claim only_marked(old by_id, by_id, id, result)
   claim every _, node in by_id {
     every source: Id {
       if node.has_read(source) and (source == id or result.has(source)) { node.is_suspect }
@@ -422,8 +435,9 @@ fn suspect_readers(edit by_id: Map<Id, Node>, id: Id) -> List<Id> {
 
   spec before = by_id
   var marked = List<Id>(), waiting = by_id[id].readers.keys()
+  by_id[id].readers = Set()
   while waiting.pop() is some(next) {
-    invariant only_marked(before, by_id, marked)
+    invariant only_marked(before, by_id, id, marked)
     invariant every source, node in before {
       if source == id or marked.has(source) {
         every reader in node.readers { by_id[reader].is_suspect or waiting.has(reader) }
@@ -448,8 +462,11 @@ fn suspect_readers(edit by_id: Map<Id, Node>, id: Id) -> List<Id> {
 
       waiting.push(reader)
     }
+
+    node.readers = Set()
   }
 
+  proof marking_keeps_links(before, by_id, id, marked)
   marked
 }
 

@@ -43,11 +43,11 @@ proof fn others_stay_up_to_date(before: Map<Id, Node>, after: Map<Id, Node>, cha
   }
 }
 
-// A change to what one node has read keeps the links if it mends the ones that lead to that node.
+// A change to one node keeps the links if it mends the ones that lead to that node.
 proof fn stays_linked(before: Map<Id, Node>, after: Map<Id, Node>, changed: Id) {
   require is_linked(before)
   require every id, was in before {
-    id == changed or (after.get(id) is some(node) and identical(node.last_run, was.last_run))
+    id == changed or (after.get(id) is some(node) and node.is_same_as(was))
   }
 
   require every id, node in after {
@@ -57,7 +57,25 @@ proof fn stays_linked(before: Map<Id, Node>, after: Map<Id, Node>, changed: Id) 
   }
 
   require every id, node in after {
-    node.readers.has(changed) == (after.get(changed) is some(reader) and reader.has_read(id))
+    is_rightly_listed(after.get(changed), id, node.readers.has(changed))
+  }
+
+  claim is_linked(after)
+}
+
+// Emptying some nodes' readers keeps the links if it makes all of those readers suspect.
+proof fn marking_keeps_links(before: Map<Id, Node>, after: Map<Id, Node>, id: Id, marked: [Id]) {
+  require before.has(id) and is_linked(before) and only_marked(before, after, id, marked)
+  require every source, node in before {
+    if source == id or marked.has(source) {
+      every reader in node.readers { after[reader].is_suspect }
+    }
+  }
+
+  claim every _, node in after {
+    every source: Id {
+      if node.has_read(source) and (source == id or marked.has(source)) { node.is_suspect }
+    }
   }
 
   claim is_linked(after)
