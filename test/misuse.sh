@@ -30,4 +30,34 @@ fn main() {
 }
 END
 
+# The same goes for each way to add a value, however deep in it the field is.
+count=0
+for type in 'Row' 'Row?' 'List<Row>' 'Map<Int, Row>' '(Int, Row)' 'Frozen<Row>' 'Page' 'Item' 'Card'; do
+  for call in 'input(value())' 'derive(compute)' 'helper(compute)'; do
+    count=$((count + 1))
+    refused "skipped_$count" "skip" <<END
+data Row { age: Int = 0 }
+Row is Bytes { skip age }
+data Page is Bytes { row: Row }
+type Item = gap | row(Row)
+Item is Bytes
+
+type Card { row: Row }
+Card is Bytes
+Card is StandIn {
+  fn stand_in(self) -> Row { @row }
+  fn from_stand_in(take row: Row) -> Card? { Card { row } }
+}
+
+fn value() -> $type { panic("it's never run") }
+fn compute(edit _now: Reader) -> $type { value() }
+
+fn main() {
+  var graph = Graph.new(Moment.epoch())
+  _ = graph.$call
+}
+END
+  done
+done
+
 exit $status
