@@ -56,7 +56,7 @@ Ask only what you need, since each answer that expires is a wakeup. To choose be
 | `remove(cell)`, `has(cell)` | Frees a cell, or says whether it's still there. |
 
 - **Refresh before you sleep.** A wake time covers the graph as it was at that refresh, so refresh again after you edit, add or watch something. Do so too if the system's clock is set back while you sleep.
-- **A value can be of any type that's `Bytes`:** numbers, Text, Moments, optionals, lists, Maps, and your own types once they say `T is Bytes`. Values are kept encoded, so each `get` decodes a copy, and a field that's marked `skip` is lost. Stet takes such types for saved ones, and may ask you to record them before a release.
+- **A value's type has to be `Bytes`:** numbers, Text, Moments, optionals, lists, Maps, and your own types once they say `T is Bytes`. Values are kept encoded, so each `get` decodes a copy. A type doesn't compile if it has a `skip` field, contains itself or is an optional of an optional. If you write how a type is encoded, as with a StandIn, it has to read back as it was, and nothing checks that. Stet takes such types for saved ones, and may ask you to record them before a release.
 - **Cells are values too,** so an `Input<List<Derived<Bool>>>` can feed a count of tasks that come and go. Use a cell only with the graph that made it, since a mix-up isn't always caught.
 - **Reading a removed cell panics,** and so does a value that depends on itself.
 

@@ -4,6 +4,7 @@
 pub module
 
 import bytes { Anywhere, Bytes }
+import format
 import ./cells
 import ./intervals
 import ./local_time
@@ -84,7 +85,16 @@ pub fn Graph.new(now: Moment) -> Graph {
   Graph { reader: reader.new(now), watched: Watchlist.new() }
 }
 
+// Values are kept encoded, so a skipped field would be read as its default, and its changes missed.
+// This stops the build of a program that would keep such a value.
+const refuse_skips<T: Bytes<Anywhere>>: () = {
+  if format.features_of<T, bytes.Format<Anywhere>>.skips {
+    format.refuse("A graph would lose this type's `skip` field. Use a type that has none.")
+  }
+}
+
 pub fn Graph.input<T: Bytes<Anywhere> + Owned>(edit self, take value: T) -> Input<T> {
+  refuse_skips<T>
   Input<T>.of(nodes_of(edit @reader).add_input(bytes.encode(value)))
 }
 
@@ -107,6 +117,7 @@ pub fn Graph.helper<T: Bytes<Anywhere> + Owned>(
   edit self,
   take compute: fn(edit Reader) -> T,
 ) -> Derived<T> {
+  refuse_skips<T>
   Derived<T>.of(nodes_of(edit @reader).add_derived(compute_encoded<T>(_, compute)))
 }
 
