@@ -84,11 +84,7 @@ These are about calls that return. A value's *limits* are the first and last mom
 ### Where the proofs stop
 A computation is your code, so the proofs know nothing about it. Those of the last two groups suppose that it only calls its Reader's methods (`is_intact` in reader.stet), and each method is proved to keep to what's supposed. That a reused result equals a fresh one also takes a computation to give the same result for the same answers, and a value to decode as what was encoded.
 
-No test or claim here shows that a computation has no other way to read the time or a value. That rests on these, which the compiler enforces only while they stay as they are:
-- A computation is a stored function, which can't use a port such as the Clock.
-- The Reader's fields are private, and each of its methods that returns something records it. A field that's made `pub` doesn't compile, but nothing would notice one that's made `pub readonly`, or a new method that gives out the time.
-- reader.stet isn't a `pub module`, so users can't call its plain functions, such as `get_unrecorded`.
-- A Reader can't be copied as long as either it or its Nodes is `unique`.
+No claim shows that a computation has no other way to read the time or a value. The compiler sees to that, and test/misuse.sh checks that it refuses a computation which uses the Clock, reads one of the Reader's fields, copies the Reader or calls a plain function of reader.stet. Nothing would notice a new method of the Reader that gave out the time without recording it.
 
 ## What's checked at run time
 Each of these panics if it's false:

@@ -60,4 +60,37 @@ END
   done
 done
 
+# A computation can't get the time or a value without the Reader recording it. This takes a name, an
+# error and the body of a computation.
+refused_body() {
+  refused "$1" "$2" <<END
+import /reader
+
+fn compute(edit now: Reader) -> Bool {
+  $3
+}
+
+fn main() {
+  var graph = Graph.new(Moment.epoch())
+  _ = graph.derive(compute)
+}
+END
+}
+
+refused_body clock "effect-not-allowed" 'now.has_reached(Clock.now())'
+refused_body time "private" 'now.time > Moment.epoch()'
+refused_body nodes "private" 'now.nodes.by_id.is_empty()'
+refused_body run "private" 'now.run.reads.is_empty()'
+refused_body copy "unique" '(copy now).has_reached(Moment.epoch())'
+refused_body module "private" 'reader.nodes_of(now).by_id.is_empty()'
+
+refused set_derived "type-mismatch" <<'END'
+fn one(edit _now: Reader) -> Int { 1 }
+
+fn main() {
+  var graph = Graph.new(Moment.epoch())
+  graph.set(graph.derive(one), 2)
+}
+END
+
 exit $status
