@@ -80,9 +80,10 @@ These are about calls that return. A value's *limits* are the first and last mom
 - After a refresh, every watched value is good from the supplied time until the wake time. A second refresh at any moment between them, with no edit, changes no watched value and reports none.
 - The wake time is later than the supplied time, and is exactly the earliest expiry of a watched value.
 - A refresh reports each watched value that's newly watched or whose result has changed since the last refresh, even if it changed back, and no others.
+- Only `derive` and `watch` make a value watched, and only that one value.
 
 ### Where the proofs stop
-A computation is your code, so the proofs know nothing about it. Those of the last two groups suppose that it only calls its Reader's methods (`is_intact` in reader.stet), and each method is proved to keep to what's supposed. That a reused result equals a fresh one also takes a computation to give the same result for the same answers, and a value to decode as what was encoded.
+A computation is your code, so the proofs know nothing about it. Those of the last two groups suppose that it only calls its Reader's methods (`is_intact` in reader.stet), and each method, and any series of them, is proved to keep to what's supposed. That a reused result equals a fresh one also takes a computation to give the same result for the same answers, and a value to decode as what was encoded.
 
 No claim shows that a computation has no other way to read the time or a value. The compiler sees to that, and test/misuse.sh checks that it refuses a computation which uses the Clock, reads one of the Reader's fields, copies the Reader or calls a plain function of reader.stet. Nothing would notice a new method of the Reader that gave out the time without recording it.
 

@@ -53,6 +53,19 @@ pub unique type Graph { reader: Reader, watched: Watchlist }
     every id, version in old @watched.reported { @watched.reported.get(id) == some(version) }
   }
 
+  // A value is only watched if the program asks, and the next refresh is the first to report it.
+  claim every pub method except [derive, watch] {
+    every id, _ in @watched.reported { (old @watched.reported).has(id) }
+  }
+  claim every pub method except [refresh] {
+    every id, version in @watched.reported { (old @watched.reported).has(id) or version is none }
+  }
+
+  // A call that runs no computation leaves what the claims suppose as it was.
+  claim every pub method except [get, expiry, refresh] {
+    is_intact(@reader) == is_intact(old @reader)
+  }
+
 // What the claims suppose of computations: that they've only called their Reader's methods.
 internal spec fn Graph.is_intact(self) -> Bool { is_intact(@reader) }
 
@@ -94,6 +107,8 @@ const refuse_skips<T: Bytes<Anywhere>>: () = {
 }
 
 pub fn Graph.input<T: Bytes<Anywhere> + Owned>(edit self, take value: T) -> Input<T> {
+  claim @node(result.id)?.value == bytes.encode(value)
+
   refuse_skips<T>
   Input<T>.of(nodes_of(edit @reader).add_input(bytes.encode(value)))
 }
@@ -105,6 +120,9 @@ pub fn Graph.derive<T: Bytes<Anywhere> + Owned>(
   take compute: fn(edit Reader) -> T,
 ) -> Derived<T> {
   claim @is_watched(result.id)
+  claim every other: Id {
+    other == result.id or @is_watched(other) == (old self).is_watched(other)
+  }
 
   value = @helper(compute)
   @watch(value)
@@ -132,6 +150,7 @@ fn compute_encoded<T: Bytes<Anywhere> + Owned>(
 pub fn Graph.watch<T>(edit self, value: Derived<T>) {
   require @has(value)
   claim @is_watched(value.id)
+  claim every other: Id { other == value.id or @watched.keeps(old @watched, other) }
 
   @watched.add(value.id)
 }

@@ -43,6 +43,13 @@ pub spec fn Reader.follows(self, before: Reader) -> Bool {
     })
 }
 
+// Each method leaves a Reader that follows, and so does a computation that calls any number of
+// them.
+pub proof fn any_calls_follow(first: Reader, middle: Reader, last: Reader) {
+  claim if first.is_intact { first.follows(first) }
+  claim if middle.follows(first) and last.follows(middle) { last.follows(first) }
+}
+
 pub spec fn is_intact(reader: Reader) -> Bool { reader.is_intact }
 pub spec fn time_of(reader: Reader) -> Moment { reader.time }
 
