@@ -57,11 +57,11 @@ Ask only what you need, since each answer that expires is a wakeup. To choose be
 
 - **Refresh before you sleep.** A wake time covers the graph as it was at that refresh, so refresh again after you edit, add or watch something. Do so too if the system's clock is set back while you sleep.
 - **A value's type has to be `Bytes`:** numbers, Text, Moments, optionals, lists, Maps, and your own types once they say `T is Bytes`. Values are kept encoded, so each `get` decodes a copy. A type doesn't compile if it has a `skip` field, contains itself or is an optional of an optional. If you write how a type is encoded, as with a StandIn, it has to read back as it was, and nothing checks that. Stet takes such types for saved ones, and may ask you to record them before a release.
-- **Cells are values too,** so an `Input<List<Derived<Bool>>>` can feed a count of tasks that come and go. Use a cell only with the graph that made it, since a mix-up isn't always caught.
+- **Cells are values too,** so an `Input<List<Derived<Bool>>>` can feed a count of tasks that come and go. Use a cell only with the graph that made it, since a mix-up usually isn't caught, and reads, edits or removes another cell.
 - **Reading a removed cell panics,** and so does a value that depends on itself.
 
 ## Speed
-A refresh looks only at the values that have expired or that an edit reaches, and at what those read. A helper that nobody reads any more is visited once, and then costs no time. With 100,000 labels, a wakeup that changes one takes about 1 µs, computing them all takes 100 ms, and they use about 60 MB. Each value keeps its own copy of its function's arguments, so share a large one, such as a Zone, with `Frozen.of`. Helpers that read each other nest like function calls. A chain of 100,000 fits in a native program's stack.
+A refresh looks only at the values that have expired or that an edit reaches, and at what those read. A helper that nobody reads any more is visited once, and then costs no time. With 100,000 labels, a wakeup that changes one takes about 1 µs, computing them all takes 100 ms, and they use about 60 MB. Each value keeps its own copy of its function's arguments, so share a large one, such as a Zone, with `Frozen.of`. Helpers that read each other nest like function calls, and so do watched values if you `get` one before a refresh. A chain of 100,000 small computations fits in a native program's stack, and a much longer one panics.
 
 ## What's proved
 These are about calls that return. A value's *limits* are the first and last moments for which its result is kept.
