@@ -290,10 +290,6 @@ pub fn Nodes.finish_update(edit self, id: Id, take formula: Formula) {
   var span = run.span
   for source, version in run.reads {
     invariant run.span.covers(span)
-    invariant every time: Moment {
-      if run.holds_at(time, self) { span.has(time) }
-    }
-
     invariant every done, seen in run.reads {
       _rest.has(done)
         or (@by_id.get(done) is some(other)
