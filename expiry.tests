@@ -1,8 +1,6 @@
-import runtime
-import sim
-import tasks
 import time { TimeOfDay }
 import zone { Zone }
+import ./tests/panics { panic_of }
 
 const noon: Moment = Moment.epoch() + 12h
 
@@ -315,13 +313,6 @@ test "a value that's removed before its first refresh is never reported" {
   var graph = Graph.new(noon)
   graph.remove(graph.derive(is_overdue(_, graph.input(noon + 1h))))
   expect graph.refresh(noon) == Update { changed: Set(), wake: none }
-}
-
-// Returns why a misuse stopped the program.
-fn panic_of(misuse: concurrent fn()) -> Text {
-  sim.allow_panics(1)
-  tasks.isolated(() => misuse()) catch _ { return runtime.last_stop()?.message else "no message" }
-  "no panic"
 }
 
 test "a value that still reads a removed cell panics, and doesn't keep its old answer" {
