@@ -5,11 +5,11 @@ pub module
 
 import bytes { Anywhere, Bytes }
 import format
-import ./cells
+import ./cells { Origin }
 import ./intervals
 import ./local_time
 import ./nodes { Node }
-import ./reader { is_intact, nodes_of, time_of }
+import ./reader { is_intact, nodes_of, origin_of, time_of }
 import ./watchlist { Watchlist }
 import ./windows
 
@@ -45,6 +45,11 @@ pub unique type Graph { reader: Reader, watched: Watchlist }
     }
   }
 
+  // It stays the graph that it was made as.
+  claim every pub method {
+    if is_intact(@reader) { origin_of(@reader) == origin_of(old @reader) }
+  }
+
   // Only a refresh moves the time, or takes a change as reported.
   claim every pub method except [refresh] {
     if is_intact(@reader) { time_of(@reader) == time_of(old @reader) }
@@ -72,6 +77,10 @@ internal spec fn Graph.is_intact(self) -> Bool { is_intact(@reader) }
 internal spec fn Graph.node(self, id: Id) -> Node? { nodes_of(@reader).by_id.get(id) }
 internal spec fn Graph.is_watched(self, id: Id) -> Bool { @watched.reported.has(id) }
 
+internal spec fn Graph.has_made<T, Kind>(self, cell: Cell<T, Kind>) -> Bool {
+  cell.origin == origin_of(@reader)
+}
+
 spec fn is_settled(now: Reader, watched: Watchlist, id: Id) -> Bool {
   nodes_of(now).by_id.get(id) is some(node)
     and not node.is_suspect
@@ -92,10 +101,13 @@ pub data Update {
 
 pub fn Update.has_changed<T>(self, value: Derived<T>) -> Bool { @changed.has(value.id) }
 
-pub fn Graph.new(now: Moment) -> Graph {
+// Makes an empty graph. Its time and its number tell it from other graphs, so give different
+// numbers to graphs that may be made at the same time.
+pub fn Graph.new(now: Moment, number: Int = 0) -> Graph {
   claim result.is_intact() and time_of(result.reader) == now
+  claim origin_of(result.reader) == Origin { made: now, number }
 
-  Graph { reader: reader.new(now), watched: Watchlist.new() }
+  Graph { reader: reader.new(Origin { made: now, number }), watched: Watchlist.new() }
 }
 
 // Values are kept encoded, so a skipped field would be read as its default, and its changes missed.
@@ -107,10 +119,10 @@ const refuse_skips<T: Bytes<Anywhere>>: () = {
 }
 
 pub fn Graph.input<T: Bytes<Anywhere> + Owned>(edit self, take value: T) -> Input<T> {
-  claim @node(result.id)?.value == bytes.encode(value)
+  claim @has_made(result) and @node(result.id)?.value == bytes.encode(value)
 
   refuse_skips<T>
-  Input<T>.of(nodes_of(edit @reader).add_input(bytes.encode(value)))
+  Input<T>.of(nodes_of(edit @reader).add_input(bytes.encode(value)), origin_of(@reader))
 }
 
 // Adds a derived value, and watches it. `compute` is a named function, with `_` for its Reader and
@@ -119,7 +131,7 @@ pub fn Graph.derive<T: Bytes<Anywhere> + Owned>(
   edit self,
   take compute: fn(edit Reader) -> T,
 ) -> Derived<T> {
-  claim @is_watched(result.id)
+  claim @has_made(result) and @is_watched(result.id)
   claim every other: Id {
     other == result.id or @is_watched(other) == (old self).is_watched(other)
   }
@@ -135,8 +147,11 @@ pub fn Graph.helper<T: Bytes<Anywhere> + Owned>(
   edit self,
   take compute: fn(edit Reader) -> T,
 ) -> Derived<T> {
+  claim @has_made(result)
+
   refuse_skips<T>
-  Derived<T>.of(nodes_of(edit @reader).add_derived(compute_encoded<T>(_, compute)))
+  id = nodes_of(edit @reader).add_derived(compute_encoded<T>(_, compute))
+  Derived<T>.of(id, origin_of(@reader))
 }
 
 fn compute_encoded<T: Bytes<Anywhere> + Owned>(
@@ -149,6 +164,7 @@ fn compute_encoded<T: Bytes<Anywhere> + Owned>(
 // Has each later refresh keep a value up to date, report its changes and wake for it.
 pub fn Graph.watch<T>(edit self, value: Derived<T>) {
   require @has(value)
+  claim (old self).has_made(value)
   claim @is_watched(value.id)
   claim every other: Id { other == value.id or @watched.keeps(old @watched, other) }
 
@@ -157,6 +173,7 @@ pub fn Graph.watch<T>(edit self, value: Derived<T>) {
 
 // Turns a value into a helper, as when its label has scrolled out of sight.
 pub fn Graph.unwatch<T>(edit self, value: Derived<T>) {
+  claim (old self).has_made(value)
   claim not @is_watched(value.id)
   claim every other: Id { other == value.id or @watched.keeps(old @watched, other) }
 
@@ -166,6 +183,7 @@ pub fn Graph.unwatch<T>(edit self, value: Derived<T>) {
 // Frees a cell, if it's still there. Reading it afterward panics, so before the next read or
 // refresh, also remove the values that would read it, or edit them so that they don't.
 pub fn Graph.remove<T, Kind>(edit self, cell: Cell<T, Kind>) {
+  claim (old self).has_made(cell)
   claim @node(cell.id) is none and not @is_watched(cell.id)
   claim every other: Id {
     other == cell.id or @watched.reported.get(other) == (old @watched.reported).get(other)
@@ -176,11 +194,16 @@ pub fn Graph.remove<T, Kind>(edit self, cell: Cell<T, Kind>) {
 }
 
 // Whether a cell hasn't been removed.
-pub fn Graph.has<T, Kind>(self, cell: Cell<T, Kind>) -> Bool { nodes_of(@reader).has(cell.id) }
+pub fn Graph.has<T, Kind>(self, cell: Cell<T, Kind>) -> Bool {
+  claim result == (@has_made(cell) and @node(cell.id) is not none)
+
+  nodes_of(@reader).has(cell.id)
+}
 
 // Edits an input. Setting it to the value that it has does nothing. Otherwise the last wake time no
 // longer applies, so refresh before you sleep.
 pub fn Graph.set<T: Bytes<Anywhere> + Owned>(edit self, input: Input<T>, take value: T) {
+  claim (old self).has_made(input)
   claim @node(input.id)?.value == bytes.encode(value)
 
   @watched.reconsider(nodes_of(edit @reader).set(input.id, bytes.encode(value)))
@@ -188,6 +211,7 @@ pub fn Graph.set<T: Bytes<Anywhere> + Owned>(edit self, input: Input<T>, take va
 
 // Returns a value as of the graph's time and its latest edits.
 pub fn Graph.get<T: Bytes<Anywhere> + Owned, Kind>(edit self, cell: Cell<T, Kind>) -> T {
+  claim (old self).has_made(cell)
   claim if @is_intact() { @reader.has_current(cell.id) }
   claim identical(some(result), bytes.try_decode<T>(nodes_of(@reader).at(cell.id).value))
 
@@ -196,6 +220,7 @@ pub fn Graph.get<T: Bytes<Anywhere> + Owned, Kind>(edit self, cell: Cell<T, Kind
 
 // Returns the next moment at which a value could change without an edit, or none if it never can.
 pub fn Graph.expiry<T>(edit self, value: Derived<T>) -> Moment? {
+  claim (old self).has_made(value)
   claim if @is_intact() { @reader.has_current(value.id) }
   claim @node(value.id) is some(node) and result == node.span.expiry()
 
@@ -254,6 +279,7 @@ pub fn Graph.refresh(edit self, now: Moment) -> ignorable Update {
 
     invariant if is_intact(@reader) {
       is_intact(old @reader)
+        and origin_of(@reader) == origin_of(old @reader)
         and time_of(@reader) == now
         and nodes_of(@reader).follows(nodes_of(old @reader), now, none)
     }

@@ -6,7 +6,7 @@
 import bytes { Anywhere, Bytes }
 import time { Date }
 import zone { Zone }
-import ./cells { Cell, Id }
+import ./cells { Cell, Id, Origin }
 import ./comparisons
 import ./intervals { Rounding, rounds_to }
 import ./local_time { Hours, is_in_calendar, is_open_at }
@@ -16,6 +16,7 @@ import ./windows { Window }
 
 // It's unique because a copy would let a computation make readings that nobody recorded.
 pub unique type Reader {
+  origin: Origin,
   time: Moment,
   nodes: Nodes,
   run: Trace,  // What the innermost running computation has depended on so far.
@@ -33,6 +34,7 @@ pub unique type Reader {
 // reads that hold now to its record.
 pub spec fn Reader.follows(self, before: Reader) -> Bool {
   before.is_intact
+    and @origin == before.origin
     and @time == before.time
     and @nodes.follows(before.nodes, @time, none)
     and before.run.span.covers(@run.span)
@@ -53,13 +55,17 @@ pub proof fn any_calls_follow(first: Reader, middle: Reader, last: Reader) {
 pub spec fn is_intact(reader: Reader) -> Bool { reader.is_intact }
 pub spec fn time_of(reader: Reader) -> Moment { reader.time }
 
-pub fn new(time: Moment) -> Reader { Reader { time, nodes: Nodes.new(), run: Trace {} } }
+pub fn new(origin: Origin) -> Reader {
+  Reader { origin, time: origin.made, nodes: Nodes.new(), run: Trace {} }
+}
 
 pub fn move_to(edit reader: Reader, time: Moment) { reader.time = time }
+pub fn origin_of(reader: Reader) -> Origin { reader.origin }
 pub fn nodes_of(reader: Reader) -> edit Nodes { reader.nodes }
 
 // Returns an input or a derived value, and makes the computation depend on it.
 pub fn Reader.get<T: Bytes<Anywhere> + Owned, Kind>(edit self, cell: Cell<T, Kind>) -> T {
+  claim cell.origin == old @origin
   claim @run.reads.get(cell.id) is some(version)
     and if @is_intact { @nodes.has_current(cell.id, version, @time) } else { true }
   claim identical(some(result), bytes.try_decode<T>(@nodes.at(cell.id).value))
@@ -168,6 +174,7 @@ pub fn get_unrecorded<T: Bytes<Anywhere> + Owned, Kind>(
   edit reader: Reader,
   cell: Cell<T, Kind>,
 ) -> T {
+  claim cell.origin == old reader.origin
   claim if reader.is_intact {
     reader.has_only_updated(old reader, none) and reader.has_current(cell.id)
   }
@@ -181,6 +188,7 @@ pub fn get_unrecorded<T: Bytes<Anywhere> + Owned, Kind>(
 // Whether a Reader has done nothing since `before` but bring nodes up to date.
 pub spec fn Reader.has_only_updated(self, before: Reader, own: Id?) -> Bool {
   before.is_intact
+    and @origin == before.origin
     and @time == before.time
     and identical(@run, before.run)
     and @nodes.follows(before.nodes, @time, own)

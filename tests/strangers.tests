@@ -1,6 +1,8 @@
 // A stranger is a cell that was made by a graph with another time or another number.
 
-import expiry { Derived, Graph, Input, Reader, Update }
+import bytes { Anywhere, Bytes }
+import expiry { Cell, Derived, Graph, Input, Reader, Update }
+import json
 import ./panics { panic_of }
 
 const midnight: Moment = Moment.from_seconds(1_799_971_200)  // The start of 15 January 2027.
@@ -25,12 +27,28 @@ fn rent_and_tax() -> (Bill, Bill) {
 }
 
 // Each call that refuses a stranger.
-type Call = get_input | get_value | expiry | watch | set | unwatch | remove_input | remove_value
+type Call =
+  | get_input
+  | get_value
+  | read_input
+  | read_value
+  | expiry
+  | watch
+  | set
+  | unwatch
+  | remove_input
+  | remove_value
+
+fn echo<T: Bytes<Anywhere> + Owned, Kind>(edit now: Reader, cell: Cell<T, Kind>) -> T {
+  now.get(cell)
+}
 
 fn Call.make(self, edit graph: Graph, due: Input<Moment>, late: Derived<Bool>) {
   match self {
     :get_input => _ = graph.get(due)
     :get_value => _ = graph.get(late)
+    :read_input => _ = graph.get(graph.helper(echo(_, due)))
+    :read_value => _ = graph.get(graph.helper(echo(_, late)))
     :expiry => _ = graph.expiry(late)
     :watch => graph.watch(late)
     :set => graph.set(due, midnight + 9h)
@@ -94,4 +112,76 @@ test "a stranger can be kept in a list, but a computation can't read it" {
   })
 
   expect report == if refreshes { refusal } else { "no panic" }
+}
+
+test "a number, or a microsecond, tells two graphs apart" {
+  (first, later, second) = each<(Int?, Duration, Int)>((none, 0us, 1), (some(7), 1us, 7))
+  report = panic_of(() => {
+    time = midnight + 9h
+    empty = if first is some(number) { Graph.new(time, number) } else { Graph.new(time) }
+    rent = Bill.new(empty, midnight + 10h)
+    var tax = Bill.new(Graph.new(time + later, second), midnight + 17h)
+    if not tax.graph.has(rent.due) { _ = tax.graph.get(rent.due) }
+  })
+
+  expect report == refusal
+}
+
+test "graphs with the same time and number can't be told apart" {
+  rent = Bill.new(Graph.new(midnight + 9h), midnight + 10h)
+  var tax = Bill.new(Graph.new(midnight + 9h, 0), midnight + 17h)
+  expect tax.graph.has(rent.due) and tax.graph.get(rent.due) == midnight + 17h
+}
+
+// Where a cell has been since it was made.
+type Place = hand | own_graph | other_graph | json
+
+data Cells is Bytes, json.Json { due: Input<Moment>, late: Set<Derived<Bool>> }
+
+// Two graphs, and the cells of the first.
+type Mixup { own: Bill, other: Bill, due: Input<Moment>, late: Derived<Bool> }
+
+// Both graphs end up at the time `now`, whenever they were made.
+fn Mixup.new(first: (Moment, Int), second: (Moment, Int), now: Moment, place: Place) -> Mixup {
+  var own = Bill.new(Graph.new(first.0, first.1), midnight + 10h)
+  var other = Bill.new(Graph.new(second.0, second.1), midnight + 17h)
+  cells = Cells { due: own.due, late: Set.of([own.late]) }
+  kept = match place {
+    :hand => cells
+    :own_graph => own.graph.get(own.graph.helper(echo(_, own.graph.input(cells))))
+    :other_graph => other.graph.get(other.graph.helper(echo(_, other.graph.input(cells))))
+    :json => json.try_decode<Cells>(json.encode(cells)) else panic("it reads back")
+  }
+
+  own.graph.refresh(now)
+  other.graph.refresh(now)
+  Mixup { own, other, due: kept.due, late: kept.late.key_at(0) }
+}
+
+test "a cell is refused by just the graphs that are told apart from its own" (
+  first: (Moment, Int),
+  unrelated: (Moment, Int),
+  shares: (Bool, Bool),
+  now: Moment,
+  place: Place,
+  call: Call,
+) {
+  second =
+    (if shares.0 { first.0 } else { unrelated.0 }, if shares.1 { first.1 } else { unrelated.1 })
+  is_same = first == second
+  Mixup { own, other, due, late } = Mixup.new(first, second, now, place)
+  expect due == own.due and own.graph.has(due) and own.update.has_changed(late)
+  expect (due == other.due) == is_same and (late == other.late) == is_same
+  expect other.graph.has(due) == is_same and other.graph.has(late) == is_same
+  expect other.update.has_changed(late) == is_same
+
+  for is_own in [true, false] {
+    report = panic_of(() => {
+      var mixup = Mixup.new(first, second, now, place)
+      edit bill = if is_own { mixup.own } else { mixup.other }
+      call.make(edit bill.graph, mixup.due, mixup.late)
+    })
+
+    expect report == if is_own or is_same { "no panic" } else { refusal }
+  }
 }
