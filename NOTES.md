@@ -1,8 +1,10 @@
 # Notes
 
 ## Open questions
+- **Are two small breaks for older programs acceptable?** A program that uses its cells rightly is meant to compile as it was, and two kinds don't.
+  - One that takes an Update apart with the pattern `Update { changed, wake }` has to add `..`. For `has_changed` to know a stranger, either the Update or each `id` has to say which graph it's from. Here the Update does. The alternative would break `Int(cell.id)`.
+  - One that keeps cells inside values, and has recorded those types with `stet accept`, has to accept them again with the `:lost` that `stet check` prints. A cell's encoding has to hold its graph, and Stet stops at any change to it. A cell that an older program wrote to a file no longer decodes, since it doesn't say which graph made it.
 - **Does a value that's read only in an untaken branch still cause wakeups?** SPEC.md says both that no value changes before the wake time and that an untaken branch never causes a wakeup, and for such a value the two disagree. Here the program chooses. A value is *watched* unless it's made as a helper or unwatched, and the wake time covers every watched value. A helper causes wakeups only while a watched value reads it. Watching is the default because a spare wakeup does less harm than a stale label. But a watched value is also *run* at each refresh, so one that's only safe inside its branch, such as a division, panics unless it's a helper. The alternative is to watch nothing by default.
-- **Should a cell from another graph always be refused?** Each graph numbers its cells from 0, so `get`, `set` and `remove` take a stranger for their own cell of that number, and read, overwrite or remove it with no warning. Cells that are kept after a graph is rebuilt do the same. To catch it, `Graph.new` would have to take an id from its caller, or need a grant for random numbers.
 - **Should a sleeping program be told how far back the clock may go?** A refresh only gives the next moment. If the system's clock is set back during the sleep, what's shown stays wrong until the program wakes, which is never if there's no wake time. The Update could give the earliest moment too, but the program would have to poll the clock to use it.
 - **Should `is_open` wake only when its answer changes?** It also wakes when the zone's clocks change and where two stretches of hours meet, so a shop that never closes wakes every midnight. Looking further ahead would make each reading cost more.
 - **Should every value be checked to read back as it was stored?** A type whose own StandIn loses something, such as the cents of a price, is read with that loss. A check would need each type to have `==`, cost a decoding for each run, and panic on a harmless cache. The same encoding keeps out types that contain themselves, and a Zone can't be an input.
@@ -15,6 +17,8 @@
 4. When a watched value changes, the next refresh tells me.
 5. I'm never kept spinning: the wake time is later than the time that I supplied.
 6. A value is computed again only when an answer that it got from the clock has expired, or a value that it read has changed.
+7. A cell from a graph that's told apart from this one never reads, edits, watches, unwatches or removes anything in this one.
+8. A graph never refuses a cell of its own as a stranger, wherever the cell was kept and however the clock has moved.
 
 ## Other rules
 - A wakeup comes when an answer from the clock expires, even if the value that's computed from it turns out the same.
@@ -26,5 +30,6 @@
 - A newly watched value is reported as changed by the next refresh. A value that changed and changed back between two refreshes may be too.
 - Changed values are listed in the order that they were made.
 - Two values count as the same only if they encode the same, so reordering a Map or a Set is an edit.
-- Removing or unwatching twice does nothing more. Setting or watching a removed cell panics, and so does setting a derived value by way of an input from another graph.
+- Removing or unwatching twice does nothing more. Setting or watching a removed cell panics, and so does setting a derived value by way of an input from a graph that can't be told apart.
+- Two Updates are equal if their `changed` and `wake` are, whichever graphs they're from. In one that a program built itself, `has_changed` goes by the id alone.
 - `today` stops at the ends of the years 0 to 9999.

@@ -45,7 +45,7 @@ Ask only what you need, since each answer that expires is a wakeup. To choose be
 ## The graph
 | Call | What it does |
 |-|-|
-| `Graph.new(now)` | Makes an empty graph. It never reads a clock itself. |
+| `Graph.new(now)`, `Graph.new(now, number)` | Makes an empty graph. It never reads a clock itself. The number, which is 0 if it's left out, tells it from others that are made at the same time. |
 | `input(value)`, `set(input, value)` | Adds or edits a value of your own. |
 | `derive(f(_, …))` | Adds a derived value, and watches it. |
 | `helper(f(_, …))` | Adds one that isn't watched. It's computed when it's read, and causes wakeups only while a watched value reads it. |
@@ -53,11 +53,13 @@ Ask only what you need, since each answer that expires is a wakeup. To choose be
 | `refresh(now)` | Moves to any time, earlier or later. Returns the ids of the watched values that `changed`, and when to `wake`, which is none for never. |
 | `get(cell)` | Returns any value, as of the time that was last given. |
 | `expiry(value)` | Returns the next moment at which one derived value could change. |
-| `remove(cell)`, `has(cell)` | Frees a cell, or says whether it's still there. |
+| `remove(cell)`, `has(cell)` | Frees a cell, or says whether it's in this graph. |
 
 - **Refresh before you sleep.** A wake time covers the graph as it was at that refresh, so refresh again after you edit, add or watch something. Do so too if the system's clock is set back while you sleep.
 - **A value's type has to be `Bytes`:** numbers, Text, Moments, optionals, lists, Maps, and your own types once they say `T is Bytes`. Values are kept encoded, so each `get` decodes a copy. A type doesn't compile if it has a `skip` field, contains itself or is an optional of an optional. If you write how a type is encoded, as with a StandIn, it has to read back as it was, and nothing checks that. Stet takes such types for saved ones, and may ask you to record them before a release.
-- **Cells are values too,** so an `Input<List<Derived<Bool>>>` can feed a count of tasks that come and go. Use a cell only with the graph that made it, since a mix-up usually isn't caught, and reads, edits or removes another cell.
+- **Cells are values too,** so an `Input<List<Derived<Bool>>>` can feed a count of tasks that come and go.
+- **A cell from another graph is refused.** Given such a *stranger*, `get`, `set`, `watch`, `unwatch`, `expiry`, `remove` and a computation's `get` panic, even if it's been removed from its own graph. `has` and `has_changed` are false, and it never equals one of this graph's cells. You can keep one inside a value, where it stays a stranger. A bare `id` is only unique within its graph.
+- **Number graphs that may be made at the same time,** such as one for each user. Two graphs are told apart only if they were made with different times, by as little as a microsecond, or different numbers. Refreshing doesn't change that. If both are the same, a mix-up usually isn't caught, and reads, edits or removes another cell.
 - **Reading a removed cell panics,** and so does a value that depends on itself.
 
 ## Speed
@@ -82,14 +84,20 @@ These are about calls that return. A value's *limits* are the first and last mom
 - A refresh reports each watched value that's newly watched or whose result has changed since the last refresh, even if it changed back, and no others.
 - Only `derive` and `watch` make a value watched, and only that one value.
 
+**Cells from other graphs** (expiry.stet, reader.stet and proved.stet)
+- A graph gives each cell the time and the number that it was made with, and no call changes those. A cell that's encoded decodes as the same cell.
+- No call of `get`, `set`, `watch`, `unwatch`, `expiry`, `remove` or a computation's `get` returns for a stranger. That's because each checks on every call.
+- `has` is true of exactly the graph's own cells that haven't been removed. For a refresh's Update, `has_changed` is true of exactly the graph's own cells that it lists.
+
 ### Where the proofs stop
-A computation is your code, so the proofs know nothing about it. Those of the last two groups suppose that it only calls its Reader's methods (`is_intact` in reader.stet), and each method, and any series of them, is proved to keep to what's supposed. That a reused result equals a fresh one also takes a computation to give the same result for the same answers, and a value to decode as what was encoded.
+A computation is your code, so the proofs know nothing about it. Those on carrying limits and on refreshing, and that a graph keeps its time and number, suppose that it only calls its Reader's methods (`is_intact` in reader.stet), and each method, and any series of them, is proved to keep to what's supposed. That a reused result equals a fresh one also takes a computation to give the same result for the same answers, and a value to decode as what was encoded.
 
 No claim shows that a computation has no other way to read the time or a value. The compiler sees to that, and test/misuse.sh checks that it refuses a computation which uses the Clock, reads one of the Reader's fields, copies the Reader or calls a plain function of reader.stet. Nothing would notice a new method of the Reader that gave out the time without recording it.
 
 ## What's checked at run time
 Each of these panics if it's false:
 - A unit or a period is positive.
+- A cell isn't a stranger.
 - A cell that's read, set or watched hasn't been removed, and no value depends on itself.
 - A cell that's set is an input. `set`'s signature also rules out a derived value of the same graph.
 - When an update ends, no value that it read has changed since. The proofs in nodes.stet use this check, so that they needn't suppose anything of a computation.
@@ -98,6 +106,7 @@ Each of these panics if it's false:
 - The whole promise, that every read equals a fresh computation at the supplied time. That includes running the right function for each value, and keeping its arguments.
 - That a branch which isn't taken is never run, beyond the one check above.
 - That the Reader records no more than a computation asked, so that nothing brings an expiry forward, and how soon `is_open` and `today` expire.
+- That a stranger's panic says why, and that a graph never refuses a cell of its own.
 - That a correct program never panics or hangs, the order of the changed values, and the speed.
 
-tests/model.tests runs generated graphs beside a model that computes everything afresh, and compares each value, reported change and wake time. Those graphs use every kind of reading, move the clock both ways, add and remove cells, and have branches that panic if they're run. `is_open` and `today` are also compared with lib/zone's wall clock around clock changes. test/scale.stet runs graphs of 100,000 values, including the chain of helpers. test/idle.stet checks that values which a call has no need of don't slow it down.
+tests/model.tests runs generated graphs beside a model that computes everything afresh, and compares each value, reported change and wake time. Those graphs use every kind of reading, move the clock both ways, add and remove cells, and have branches that panic if they're run. `is_open` and `today` are also compared with lib/zone's wall clock around clock changes. tests/strangers.tests tries each call with the cells of generated pairs of graphs. test/scale.stet runs graphs of 100,000 values, including the chain of helpers. test/idle.stet checks that values which a call has no need of don't slow it down.

@@ -8,18 +8,44 @@ pub type Id = distinct Int
 // What tells one graph from another: the time and the number that it was made with.
 internal data Origin { made: Moment, number: Int }
 
+// The time is in microseconds, since some formats can't write every Moment.
+pub Origin is StandIn {
+  fn stand_in(self) -> (Int, Int) { (@made.micros(), @number) }
+
+  fn from_stand_in(take parts: (Int, Int)) -> Origin? {
+    Origin { made: try Moment.checked_from_micros(parts.0), number: parts.1 }
+  }
+}
+
 pub type Cell<T, Kind> { pub readonly id: Id, internal readonly origin: Origin }
 
 Cell is Equal
 
-// The time is in microseconds, since some formats can't write every Moment.
 pub Cell<T, Kind> is StandIn {
-  fn stand_in(self) -> (Int, Int, Int) { (Int(@id), @origin.made.micros(), @origin.number) }
+  fn stand_in(self) -> (Id, Origin) { (@id, @origin) }
 
-  fn from_stand_in(take parts: (Int, Int, Int)) -> Cell<T, Kind>? {
-    (id, micros, number) = parts
-    Cell { id: Id(id), origin: Origin { made: try Moment.checked_from_micros(micros), number } }
+  fn from_stand_in(take parts: (Id, Origin)) -> Cell<T, Kind>? {
+    Cell { id: parts.0, origin: parts.1 }
   }
 }
 
 internal fn Cell.of(id: Id, origin: Origin) -> Cell<T, Kind> { Cell { id, origin } }
+
+// Says which graph an Update is from, or none if a program built the Update itself.
+pub type Stamp { internal readonly origin: Origin? }
+
+// Two Updates are equal if they report the same things, so that a test can write the one that it
+// expects.
+Stamp is Equal {
+  fn equals(self, _other: Self) -> Bool { true }
+}
+
+pub Stamp is StandIn {
+  fn stand_in(self) -> List<Origin> {
+    if @origin is some(origin) { [origin] } else { [] }
+  }
+
+  fn from_stand_in(take origins: List<Origin>) -> Stamp? { Stamp { origin: origins.first() } }
+}
+
+internal fn Stamp.of(origin: Origin?) -> Stamp { Stamp { origin } }

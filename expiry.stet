@@ -9,7 +9,7 @@ import ./cells { Origin }
 import ./intervals
 import ./local_time
 import ./nodes { Node }
-import ./reader { is_intact, nodes_of, origin_of, time_of }
+import ./reader { is_intact, nodes_of, origin_of, own_id, time_of }
 import ./watchlist { Watchlist }
 import ./windows
 
@@ -19,6 +19,7 @@ pub type Window = windows.Window
 pub type Hours = local_time.Hours
 pub type Weekday = local_time.Weekday
 pub type Id = cells.Id
+pub type Stamp = cells.Stamp
 pub type Cell<T, Kind> = cells.Cell<T, Kind>
 
 // Monday to Friday.
@@ -97,9 +98,20 @@ pub data Update {
 
   // No watched value changes before this, unless an input is edited. If it's none, none ever does.
   wake: Moment?,
+
+  // Which graph was refreshed. `==` ignores it.
+  stamp: Stamp = Stamp.of(none),
 }
 
-pub fn Update.has_changed<T>(self, value: Derived<T>) -> Bool { @changed.has(value.id) }
+// Whether a value is among those that changed. One from another graph never is.
+pub fn Update.has_changed<T>(self, value: Derived<T>) -> Bool {
+  claim if @stamp.origin is some(origin) {
+    result == (value.origin == origin and @changed.has(value.id))
+  }
+
+  if @stamp.origin is some(origin) and origin != value.origin { return false }
+  @changed.has(value.id)
+}
 
 // Makes an empty graph. Its time and its number tell it from other graphs, so give different
 // numbers to graphs that may be made at the same time.
@@ -163,12 +175,12 @@ fn compute_encoded<T: Bytes<Anywhere> + Owned>(
 
 // Has each later refresh keep a value up to date, report its changes and wake for it.
 pub fn Graph.watch<T>(edit self, value: Derived<T>) {
-  require @has(value)
+  require value.origin != origin_of(@reader) or @has(value)  // `own_id` refuses another graph's.
   claim (old self).has_made(value)
   claim @is_watched(value.id)
   claim every other: Id { other == value.id or @watched.keeps(old @watched, other) }
 
-  @watched.add(value.id)
+  @watched.add(own_id(@reader, value))
 }
 
 // Turns a value into a helper, as when its label has scrolled out of sight.
@@ -177,7 +189,7 @@ pub fn Graph.unwatch<T>(edit self, value: Derived<T>) {
   claim not @is_watched(value.id)
   claim every other: Id { other == value.id or @watched.keeps(old @watched, other) }
 
-  @watched.remove(value.id)
+  @watched.remove(own_id(@reader, value))
 }
 
 // Frees a cell, if it's still there. Reading it afterward panics, so before the next read or
@@ -189,15 +201,16 @@ pub fn Graph.remove<T, Kind>(edit self, cell: Cell<T, Kind>) {
     other == cell.id or @watched.reported.get(other) == (old @watched.reported).get(other)
   }
 
-  @watched.remove(cell.id)
-  @watched.reconsider(nodes_of(edit @reader).remove(cell.id))
+  id = own_id(@reader, cell)
+  @watched.remove(id)
+  @watched.reconsider(nodes_of(edit @reader).remove(id))
 }
 
-// Whether a cell hasn't been removed.
+// Whether a cell is this graph's own, and hasn't been removed.
 pub fn Graph.has<T, Kind>(self, cell: Cell<T, Kind>) -> Bool {
   claim result == (@has_made(cell) and @node(cell.id) is not none)
 
-  nodes_of(@reader).has(cell.id)
+  cell.origin == origin_of(@reader) and nodes_of(@reader).has(cell.id)
 }
 
 // Edits an input. Setting it to the value that it has does nothing. Otherwise the last wake time no
@@ -206,7 +219,8 @@ pub fn Graph.set<T: Bytes<Anywhere> + Owned>(edit self, input: Input<T>, take va
   claim (old self).has_made(input)
   claim @node(input.id)?.value == bytes.encode(value)
 
-  @watched.reconsider(nodes_of(edit @reader).set(input.id, bytes.encode(value)))
+  id = own_id(@reader, input)
+  @watched.reconsider(nodes_of(edit @reader).set(id, bytes.encode(value)))
 }
 
 // Returns a value as of the graph's time and its latest edits.
@@ -224,7 +238,7 @@ pub fn Graph.expiry<T>(edit self, value: Derived<T>) -> Moment? {
   claim if @is_intact() { @reader.has_current(value.id) }
   claim @node(value.id) is some(node) and result == node.span.expiry()
 
-  reader.update(edit @reader, value.id)
+  reader.update(edit @reader, own_id(@reader, value))
   nodes_of(@reader).at(value.id).span.expiry()
 }
 
@@ -232,6 +246,7 @@ pub fn Graph.expiry<T>(edit self, value: Derived<T>) -> Moment? {
 // values up to date. It looks only at those that have expired or that an edit may have affected.
 pub fn Graph.refresh(edit self, now: Moment) -> ignorable Update {
   claim if @is_intact() { (old self).is_intact() and time_of(@reader) == now }
+  claim result.stamp.origin == origin_of(@reader)
   claim every id: Id { @is_watched(id) == (old self).is_watched(id) }
 
   // Each watched value is current from now until the wake time.
@@ -305,5 +320,5 @@ pub fn Graph.refresh(edit self, now: Moment) -> ignorable Update {
     if @watched.report(id, node.version, node.span) { changed.add(id) }
   }
 
-  Update { changed, wake: @watched.timetable.next_expiry() }
+  Update { changed, wake: @watched.timetable.next_expiry(), stamp: Stamp.of(origin_of(@reader)) }
 }

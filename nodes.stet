@@ -176,7 +176,10 @@ pub fn Nodes.new() -> Nodes { Nodes { by_id: Map(), next_id: 0 } }
 pub fn Nodes.has(self, id: Id) -> Bool { @by_id.has(id) }
 
 pub fn Nodes.at(self, id: Id) -> read Node {
-  @by_id.get(id) else panic("the cell was removed, or is from another graph")
+  @by_id.get(id) else {
+    if Int(id) < @next_id { panic("the cell was removed") }
+    panic("the cell is from another graph")
+  }
 }
 
 pub fn Nodes.add_input(edit self, take value: List<u8>) -> Id {

@@ -1,6 +1,12 @@
 // Promises that take more than one call to state.
 
-import ./expiry { Graph, Id }
+import bytes
+import ./expiry { Cell, Graph, Id }
+
+// A cell that's kept as a value comes back as the same cell, of the same graph.
+pub proof fn a_kept_cell_is_the_same<T, Kind>(cell: Cell<T, Kind>) {
+  claim bytes.try_decode<Cell<T, Kind>>(bytes.encode(cell)) == cell
+}
 
 // A program that had woken sooner than it was told to would have found nothing new.
 pub fn nothing_is_missed_by_sleeping(

@@ -63,6 +63,12 @@ pub fn move_to(edit reader: Reader, time: Moment) { reader.time = time }
 pub fn origin_of(reader: Reader) -> Origin { reader.origin }
 pub fn nodes_of(reader: Reader) -> edit Nodes { reader.nodes }
 
+// Returns a cell's id, and panics if the cell is from another graph.
+pub fn own_id<T, Kind>(reader: Reader, cell: Cell<T, Kind>) -> Id {
+  if cell.origin != reader.origin { panic("the cell is from another graph") }
+  cell.id
+}
+
 // Returns an input or a derived value, and makes the computation depend on it.
 pub fn Reader.get<T: Bytes<Anywhere> + Owned, Kind>(edit self, cell: Cell<T, Kind>) -> T {
   claim cell.origin == old @origin
@@ -181,8 +187,9 @@ pub fn get_unrecorded<T: Bytes<Anywhere> + Owned, Kind>(
 
   claim identical(some(result), bytes.try_decode<T>(reader.nodes.at(cell.id).value))
 
-  update(edit reader, cell.id)
-  bytes.try_decode<T>(reader.nodes.at(cell.id).value) else panic("the cell is from another graph")
+  update(edit reader, own_id(reader, cell))
+  bytes.try_decode<T>(reader.nodes.at(cell.id).value)
+    else panic("the value doesn't read back as it was stored, or the cell is from another graph")
 }
 
 // Whether a Reader has done nothing since `before` but bring nodes up to date.

@@ -88,6 +88,24 @@ test "a stranger isn't in the graph, equal to its cell or changed by its refresh
   expect tax.update.has_changed(tax.late) and not tax.update.has_changed(rent.late)
 }
 
+test "an id is still a plain count, and a program can still write the Update that it expects" {
+  (rent, tax) = rent_and_tax()
+  written = Update { changed: Set.of([tax.late.id]), wake: midnight + 17h }
+  expect tax.update == written and written.has_changed(tax.late)
+  expect tax.update != Update { ..written, wake: none }
+  expect Int(rent.late.id) == 1 and Int(tax.late.id) == 1
+}
+
+test "a graph doesn't take a cell that it has removed for a stranger" {
+  report = panic_of(() => {
+    var (rent, _) = rent_and_tax()
+    rent.graph.remove(rent.late)
+    _ = rent.graph.get(rent.late)
+  })
+
+  expect report == "the cell was removed"
+}
+
 fn count_true(edit now: Reader, flags: Input<List<Derived<Bool>>>) -> Int {
   now.get(flags).count(flag => now.get(flag))
 }
@@ -133,29 +151,38 @@ test "graphs with the same time and number can't be told apart" {
   expect tax.graph.has(rent.due) and tax.graph.get(rent.due) == midnight + 17h
 }
 
+test "such a graph still refuses a cell whose id it has never given out" {
+  report = panic_of(() => {
+    var (rent, empty) = (Bill.new(Graph.new(midnight), midnight), Graph.new(midnight))
+    _ = empty.get(rent.due)
+  })
+
+  expect report == refusal
+}
+
 // Where a cell has been since it was made.
 type Place = hand | own_graph | other_graph | json
 
-data Cells is Bytes, json.Json { due: Input<Moment>, late: Set<Derived<Bool>> }
+data Kept is Bytes, json.Json { due: Input<Moment>, late: Set<Derived<Bool>>, update: Update }
 
-// Two graphs, and the cells of the first.
-type Mixup { own: Bill, other: Bill, due: Input<Moment>, late: Derived<Bool> }
+// Two graphs, and the cells and the Update of the first.
+type Mixup { own: Bill, other: Bill, due: Input<Moment>, late: Derived<Bool>, update: Update }
 
 // Both graphs end up at the time `now`, whenever they were made.
 fn Mixup.new(first: (Moment, Int), second: (Moment, Int), now: Moment, place: Place) -> Mixup {
   var own = Bill.new(Graph.new(first.0, first.1), midnight + 10h)
   var other = Bill.new(Graph.new(second.0, second.1), midnight + 17h)
-  cells = Cells { due: own.due, late: Set.of([own.late]) }
+  cells = Kept { due: own.due, late: Set.of([own.late]), update: own.update }
   kept = match place {
     :hand => cells
     :own_graph => own.graph.get(own.graph.helper(echo(_, own.graph.input(cells))))
     :other_graph => other.graph.get(other.graph.helper(echo(_, other.graph.input(cells))))
-    :json => json.try_decode<Cells>(json.encode(cells)) else panic("it reads back")
+    :json => json.try_decode<Kept>(json.encode(cells)) else panic("it reads back")
   }
 
   own.graph.refresh(now)
   other.graph.refresh(now)
-  Mixup { own, other, due: kept.due, late: kept.late.key_at(0) }
+  Mixup { own, other, due: kept.due, late: kept.late.key_at(0), update: kept.update }
 }
 
 test "a cell is refused by just the graphs that are told apart from its own" (
@@ -169,11 +196,11 @@ test "a cell is refused by just the graphs that are told apart from its own" (
   second =
     (if shares.0 { first.0 } else { unrelated.0 }, if shares.1 { first.1 } else { unrelated.1 })
   is_same = first == second
-  Mixup { own, other, due, late } = Mixup.new(first, second, now, place)
-  expect due == own.due and own.graph.has(due) and own.update.has_changed(late)
+  Mixup { own, other, due, late, update } = Mixup.new(first, second, now, place)
+  expect due == own.due and own.graph.has(due) and update.has_changed(late)
   expect (due == other.due) == is_same and (late == other.late) == is_same
   expect other.graph.has(due) == is_same and other.graph.has(late) == is_same
-  expect other.update.has_changed(late) == is_same
+  expect other.update.has_changed(late) == is_same and update.has_changed(other.late) == is_same
 
   for is_own in [true, false] {
     report = panic_of(() => {
