@@ -1,7 +1,11 @@
 // Promises that take more than one call to state.
 
 import bytes
-import ./expiry { Cell, Graph, Id }
+import time { Date }
+import zone { Zone }
+import ./expiry { Cell, Graph, Hours, Id, Input, Reader, Rounding, Window }
+import ./local_time { is_in_calendar }
+import ./reader { time_of, would_keep }
 
 // A cell that's kept as a value comes back as the same cell, of the same graph.
 pub proof fn a_kept_cell_is_the_same<T, Kind>(cell: Cell<T, Kind>) {
@@ -45,4 +49,50 @@ pub fn nothing_is_missed_by_sleeping(
       if graph.is_watched(id) { graph.node(id)?.value == asleep.node(id)?.value }
     }
   )
+}
+
+// All that a computation can ask.
+pub type Question =
+  | get(Input<Int>)
+  | has_reached(Moment)
+  | is_before(Moment)
+  | is_after(Moment)
+  | since(Moment, Unit, Rounding)
+  | until(Moment, Unit, Rounding)
+  | is_in(Window)
+  | is_open(List<Hours>, Zone)
+  | today(Zone)
+
+type Unit = Duration where it > 0s
+type Answer = truth(Bool) | number(Int) | date(Date)
+
+fn ask(edit now: Reader, question: Question) -> Answer {
+  match question {
+    :get(cell) => :number(now.get(cell))
+    :has_reached(moment) => :truth(now.has_reached(moment))
+    :is_before(moment) => :truth(now.is_before(moment))
+    :is_after(moment) => :truth(now.is_after(moment))
+    :since(start, unit, rounding) => :number(now.since(start, unit, rounding))
+    :until(end, unit, rounding) => :number(now.until(end, unit, rounding))
+    :is_in(window) => :truth(now.is_in(window))
+    :is_open(schedule, place) => :truth(now.is_open(schedule, place))
+    :today(place) => :date(now.today(place))
+  }
+}
+
+// For as long as a graph would keep an answer, asking again would give the same one.
+pub fn no_answer_goes_stale(
+  edit first: Reader,
+  edit again: Reader,
+  question: Question,
+) -> ProofOnly<Bool> {
+  claim result
+
+  kept = ask(edit first, question)
+  fresh = ask(edit again, question)
+
+  // lib/zone says nothing of its dates beyond the calendar.
+  spec is_covered =
+    question is not :today(_) or (is_in_calendar(time_of(first)) and is_in_calendar(time_of(again)))
+  proof_only(kept == fresh or not would_keep(first, again) or not is_covered)
 }

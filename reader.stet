@@ -52,6 +52,16 @@ pub proof fn any_calls_follow(first: Reader, middle: Reader, last: Reader) {
   claim if middle.follows(first) and last.follows(middle) { last.follows(first) }
 }
 
+// Whether all that `before` has recorded still holds for `after`, which is when a graph would keep
+// the computation's result.
+pub spec fn would_keep(before: Reader, after: Reader) -> Bool {
+  after.origin == before.origin
+    and before.run.span.has(after.time)
+    and every id, _ in before.run.reads {
+      after.nodes.by_id.get(id)?.value == before.nodes.by_id.get(id)?.value
+    }
+}
+
 pub spec fn is_intact(reader: Reader) -> Bool { reader.is_intact }
 pub spec fn time_of(reader: Reader) -> Moment { reader.time }
 
