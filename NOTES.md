@@ -19,6 +19,7 @@
 6. A value is computed again only when an answer that it got from the clock has expired, or a value that it read has changed.
 7. A cell from a graph that's told apart from this one never reads, edits, watches, unwatches or removes anything in this one.
 8. A graph never refuses a cell of its own as a stranger, wherever the cell was kept and however the clock has moved.
+9. No method of the Reader gives an answer that can go stale unnoticed.
 
 ## Other rules
 - A wakeup comes when an answer from the clock expires, even if the value that's computed from it turns out the same.

@@ -68,8 +68,9 @@ A refresh looks only at the values that have expired or that an edit reaches, an
 ## What's proved
 These are about calls that return. A value's *limits* are the first and last moments for which its result is kept.
 
-**Readings of the clock** (reader.stet, and a file for each kind)
+**Readings of the clock** (reader.stet, proved.stet, and a file for each kind)
 - The comparisons, `since`, `until`, `is_in` and `is_open` give the right answer, and limit the computation to times at which that answer is still right, before now as well as after. So does `today`, in the years 0 to 9999. `is_open` and `today` take lib/zone's word for a zone's offsets and dates.
+- No method of the Reader gives a stale answer: asking again gives the same one, at any time within the limits that it recorded, while the values that it recorded reading are the same. `today` is covered in those same years, and `get` for an Int input, which runs the same code as any other cell.
 - The expiry that's worked out for a comparison, `since`, `until` or `is_in` isn't early: the answer really does change then.
 
 **Carrying limits and edits from one value to the next** (nodes.stet and reader.stet)
@@ -92,7 +93,7 @@ These are about calls that return. A value's *limits* are the first and last mom
 ### Where the proofs stop
 A computation is your code, so the proofs know nothing about it. Those on carrying limits and on refreshing, and that a graph keeps its time and number, suppose that it only calls its Reader's methods (`is_intact` in reader.stet), and each method, and any series of them, is proved to keep to what's supposed. That a reused result equals a fresh one also takes a computation to give the same result for the same answers, and a value to decode as what was encoded.
 
-No claim shows that a computation has no other way to read the time or a value. The compiler sees to that, and test/misuse.sh checks that it refuses a computation which uses the Clock, reads one of the Reader's fields, copies the Reader or calls a plain function of reader.stet. Nothing would notice a new method of the Reader that gave out the time without recording it.
+No claim shows that a computation has no other way to read the time or a value. The compiler sees to that, and test/misuse.sh checks that it refuses a computation which uses the Clock, reads one of the Reader's fields, copies the Reader or calls a plain function of reader.stet. test/methods.sh fails if the Reader has a public method that the proof about stale answers doesn't call, or any public field or trait. test/additions.sh adds methods to a copy of the package, and checks that they're caught.
 
 ## What's checked at run time
 Each of these panics if it's false:

@@ -51,7 +51,8 @@ pub fn nothing_is_missed_by_sleeping(
   )
 }
 
-// All that a computation can ask.
+// All that a computation can ask. test/methods.sh fails unless `ask` calls each of the Reader's
+// public methods, so a new one needs a case here, and an Answer that holds all that it gives.
 pub type Question =
   | get(Input<Int>)
   | has_reached(Moment)
