@@ -4,11 +4,6 @@
 - **Are two small breaks for older programs acceptable?** A program that uses its cells rightly is meant to compile as it was, and two kinds don't.
   - One that takes an Update apart with the pattern `Update { changed, wake }` has to add `..`. For `has_changed` to know a stranger, either the Update or each `id` has to say which graph it's from. Here the Update does. The alternative would break `Int(cell.id)`.
   - One that keeps cells inside values, and has recorded those types with `stet accept`, has to accept them again with the `:lost` that `stet check` prints. A cell's encoding has to hold its graph, and Stet stops at any change to it. A cell that an older program wrote to a file no longer decodes, since it doesn't say which graph made it.
-- **Does a value that's read only in an untaken branch still cause wakeups?** SPEC.md says both that no value changes before the wake time and that an untaken branch never causes a wakeup, and for such a value the two disagree. Here the program chooses. A value is *watched* unless it's made as a helper or unwatched, and the wake time covers every watched value. A helper causes wakeups only while a watched value reads it. Watching is the default because a spare wakeup does less harm than a stale label. But a watched value is also *run* at each refresh, so one that's only safe inside its branch, such as a division, panics unless it's a helper. The alternative is to watch nothing by default.
-- **Should a sleeping program be told how far back the clock may go?** A refresh only gives the next moment. If the system's clock is set back during the sleep, what's shown stays wrong until the program wakes, which is never if there's no wake time. The Update could give the earliest moment too, but the program would have to poll the clock to use it.
-- **Should `is_open` wake only when its answer changes?** It also wakes when the zone's clocks change and where two stretches of hours meet, so a shop that never closes wakes every midnight. Looking further ahead would make each reading cost more.
-- **Should every value be checked to read back as it was stored?** A type whose own StandIn loses something, such as the cents of a price, is read with that loss. A check would need each type to have `==`, cost a decoding for each run, and panic on a harmless cache. The same encoding keeps out types that contain themselves, and a Zone can't be an input.
-- **Does a Graph have to be copyable?** It isn't, so that a computation can't copy its Reader. That keeps it out of term_ui's state and shared_state, which both copy their state to undo a panic.
 
 ## Rules that must always hold
 1. Nothing that I'm watching changes between the time that I supplied and the wake time, unless I edit an input.
@@ -23,7 +18,6 @@
 
 ## Other rules
 - A wakeup comes when an answer from the clock expires, even if the value that's computed from it turns out the same.
-- `is_open` and `today` also expire whenever the zone's clocks change, and `is_open` can at the end of one stretch of hours that runs into another.
 - Windows and hours include their opening and leave out their closing. A window of no length never opens, and one that's at least as long as its period never closes.
 - Hours that close at or before their opening time run into the next day, so 00:00 to 00:00 is a whole day.
 - Hours follow the wall clock: those that a clock change skips don't happen, and those that it repeats happen twice.

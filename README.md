@@ -40,7 +40,7 @@ A computation is a named function that takes a `Reader`. The Reader never gives 
 | `now.is_open([Hours { days, opens, closes }], zone)` | Whether a time zone's wall clock is within some weekly hours. |
 | `now.today(zone)` | The date in a time zone. |
 
-Ask only what you need, since each answer that expires is a wakeup. To choose between minutes and hours, test `now.is_before(posted + 1h)`, and not `now.since(posted, 1m) < 60`, which expires every minute.
+Ask only what you need, since each answer that expires is a wakeup. To choose between minutes and hours, test `now.is_before(posted + 1h)`, and not `now.since(posted, 1m) < 60`, which expires every minute. `is_open` and `today` also expire whenever the zone's clocks change, and `is_open` can where one stretch of hours runs into another, so a shop that never closes wakes you each midnight.
 
 ## The graph
 | Call | What it does |
@@ -55,11 +55,13 @@ Ask only what you need, since each answer that expires is a wakeup. To choose be
 | `expiry(value)` | Returns the next moment at which one derived value could change. |
 | `remove(cell)`, `has(cell)` | Frees a cell, or says whether it's in this graph. |
 
-- **Refresh before you sleep.** A wake time covers the graph as it was at that refresh, so refresh again after you edit, add or watch something. Do so too if the system's clock is set back while you sleep.
-- **A value's type has to be `Bytes`:** numbers, Text, Moments, optionals, lists, Maps, and your own types once they say `T is Bytes`. Values are kept encoded, so each `get` decodes a copy. A type doesn't compile if it has a `skip` field, contains itself or is an optional of an optional. If you write how a type is encoded, as with a StandIn, it has to read back as it was, and nothing checks that. Stet takes such types for saved ones, and may ask you to record them before a release.
+- **A value that's only wanted, or only safe, inside a branch has to be a helper.** A watched value wakes the program and is run at a refresh in its own right, whoever reads it. So one made by `derive` causes wakeups while its branch isn't taken, and panics there if it divides by zero.
+- **Refresh before you sleep.** A wake time covers the graph as it was at that refresh, so refresh again after you edit, add or watch something. Do so too if the system's clock is set back while you sleep. A refresh gives only the next moment, and not how far back the clock may go, so what you show can be wrong until then.
+- **A value's type has to be `Bytes`:** numbers, Text, Moments, optionals, lists, Maps, and your own types once they say `T is Bytes`. Values are kept encoded, so each `get` decodes a copy. A type doesn't compile if it has a `skip` field, contains itself or is an optional of an optional, and a Zone can't be an input. If you write how a type is encoded, as with a StandIn, it has to read back as it was, and nothing checks that. Stet takes such types for saved ones, and may ask you to record them before a release.
 - **Cells are values too,** so an `Input<List<Derived<Bool>>>` can feed a count of tasks that come and go.
 - **A cell from another graph is refused.** Given such a *stranger*, `get`, `set`, `watch`, `unwatch`, `expiry`, `remove` and a computation's `get` panic, even if it's been removed from its own graph. `has` and `has_changed` are false, and it never equals one of this graph's cells. You can keep one inside a value, where it stays a stranger. A bare `id` is only unique within its graph.
 - **Number graphs that may be made at the same time,** such as one for each user. Two graphs are told apart only if they were made with different times, by as little as a microsecond, or different numbers. Refreshing doesn't change that. If both are the same, a mix-up usually isn't caught, and reads, edits or removes another cell.
+- **A Graph can't be copied,** so it can't go in state that's copied to undo a panic, such as term_ui's or shared_state's.
 - **Reading a removed cell panics,** and so does a value that depends on itself.
 
 ## Speed
