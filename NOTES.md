@@ -1,13 +1,11 @@
 # Notes
 
 ## Open questions
-- **Are two small breaks for older programs acceptable?** A program that uses its cells rightly is meant to compile as it was, and two kinds don't.
-  - One that takes an Update apart with the pattern `Update { changed, wake }` has to add `..`. For `has_changed` to know a stranger, either the Update or each `id` has to say which graph it's from. Here the Update does. The alternative would break `Int(cell.id)`.
-  - One that keeps cells inside values, and has recorded those types with `stet accept`, has to accept them again with the `:lost` that `stet check` prints. A cell's encoding has to hold its graph, and Stet stops at any change to it. A cell that an older program wrote to a file no longer decodes, since it doesn't say which graph made it.
+None.
 
 ## Rules that must always hold
 1. Nothing that I'm watching changes between the time that I supplied and the wake time, unless I edit an input.
-2. Whatever I read is what a fresh computation would give at the time that I supplied, even after the clock has moved backward.
+2. Whatever I read is what a fresh computation would give at the time that I supplied, even after the clock has moved backward or I've edited a calendar.
 3. A branch that wasn't taken never wakes me, and is never run. Nor is a value that it would read, unless I'm watching that too.
 4. When a watched value changes, the next refresh tells me.
 5. I'm never kept spinning: the wake time is later than the time that I supplied.
@@ -15,6 +13,7 @@
 7. A cell from a graph that's told apart from this one never reads, edits, watches, unwatches or removes anything in this one.
 8. A graph never refuses a cell of its own as a stranger, wherever the cell was kept and however the clock has moved.
 9. No method of the Reader gives an answer that can go stale unnoticed.
+10. An answer about a calendar expires at exactly the moment when it changes, never sooner and never later.
 
 ## Other rules
 - A wakeup comes when an answer from the clock expires, even if the value that's computed from it turns out the same.
@@ -28,3 +27,5 @@
 - Removing or unwatching twice does nothing more. Setting or watching a removed cell panics, and so does setting a derived value by way of an input from a graph that can't be told apart.
 - Two Updates are equal if their `changed` and `wake` are, whichever graphs they're from. In one that a program built itself, `has_changed` goes by the id alone.
 - `today` stops at the ends of the years 0 to 9999.
+- A special date's times keep the rules for hours above. Any that run into the next day do so even if that's a holiday.
+- A calendar's answer is also kept for exactly as far back as it holds, so setting the clock back within that computes nothing again.
