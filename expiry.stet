@@ -5,6 +5,7 @@ pub module
 
 import bytes { Anywhere, Bytes }
 import format
+import ./calendars
 import ./cells { Origin }
 import ./intervals
 import ./local_time
@@ -18,6 +19,9 @@ pub type Rounding = intervals.Rounding
 pub type Window = windows.Window
 pub type Hours = local_time.Hours
 pub type Weekday = local_time.Weekday
+pub type Calendar = calendars.Calendar
+pub type SpecialDate = calendars.SpecialDate
+pub type Shift = calendars.Shift
 pub type Id = cells.Id
 pub type Stamp = cells.Stamp
 pub type Cell<T, Kind> = cells.Cell<T, Kind>

@@ -1,0 +1,18 @@
+// What a user says of a calendar: its weekly hours, and the dates that differ from them.
+
+import bytes { Bytes }
+import time { Date, TimeOfDay }
+import ./local_time { Hours }
+
+// Open from `opens` until just before `closes`. If `closes` isn't later than `opens`, it's on the
+// next day.
+pub data Shift { opens: TimeOfDay, closes: TimeOfDay }
+
+// Its shifts replace the weekly hours that open on that date, so with none it's a holiday. Hours
+// that opened the evening before still run to their end.
+pub data SpecialDate { date: Date, shifts: List<Shift> }
+
+// Special dates may be in any order. If one is given twice, the later entry counts.
+pub data Calendar { weekly: List<Hours>, special_dates: List<SpecialDate> = [] }
+
+Calendar is Bytes

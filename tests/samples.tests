@@ -1,0 +1,46 @@
+// Calendars for tests, and short ways to write their times.
+
+import expiry { Calendar, Hours, Shift, SpecialDate, Weekday, weekdays }
+import time { Date, TimeOfDay }
+
+pub const every_day: List<Weekday> = weekdays + [:saturday, :sunday]
+
+// Takes a text such as "09:00-17:00".
+pub fn shift(times: Str) -> Shift {
+  Shift {
+    opens: TimeOfDay.parse(times[..5]) else panic("it isn't a time of day"),
+    closes: TimeOfDay.parse(times[6..]) else panic("it isn't a time of day"),
+  }
+}
+
+pub fn hours(days: [Weekday], times: Str) -> Hours {
+  Shift { opens, closes } = shift(times)
+  Hours { days, opens, closes }
+}
+
+// Takes any number of shifts, with spaces between them.
+pub fn special(date: Str, times: Str = "") -> SpecialDate {
+  SpecialDate {
+    date: Date.parse(date) else panic("it isn't a date"),
+    shifts: times.words().map(word => shift(word)),
+  }
+}
+
+// Takes a text such as "2027-03-25T10:30".
+pub fn utc(text: Str) -> Moment { time.parse("{text}:00Z") else panic("it isn't a time") }
+
+pub fn office() -> Calendar {
+  Calendar {
+    weekly: [hours(weekdays, "09:00-17:00")],
+    special_dates: [
+      special("2027-03-25", "09:00-12:00"),
+      special("2027-03-26"),
+      special("2027-03-29"),
+      special("2027-04-03", "10:00-14:00"),
+    ],
+  }
+}
+
+pub fn night_shift() -> Calendar {
+  Calendar { weekly: [hours(every_day, "22:00-06:00")], special_dates: [special("2027-03-26")] }
+}
