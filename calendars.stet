@@ -2,7 +2,10 @@
 
 import bytes { Bytes }
 import time { Date, TimeOfDay }
+import zone { Zone }
 import ./local_time { Hours }
+import ./roster { Roster }
+import ./working_time
 
 // Open from `opens` until just before `closes`. If `closes` isn't later than `opens`, it's on the
 // next day.
@@ -16,3 +19,9 @@ pub data SpecialDate { date: Date, shifts: List<Shift> }
 pub data Calendar { weekly: List<Hours>, special_dates: List<SpecialDate> = [] }
 
 Calendar is Bytes
+
+// Returns the real time that passes while the calendar is open, from one moment to another. It's
+// negative if `to` is the earlier.
+pub fn Calendar.working_time(self, place: Zone, from: Moment, to: Moment) -> Duration {
+  working_time.between(from, to, Roster.new(self), place)
+}

@@ -114,7 +114,7 @@ fn Hours.window(self, weekday: Weekday, offset: Duration) -> Window {
 }
 
 // Returns how far the zone's clocks are ahead of UTC.
-fn offset_at(now: Moment, place: Zone) -> Reading<Duration> {
+pub fn offset_at(now: Moment, place: Zone) -> Reading<Duration> {
   claim result.span.has(now)
   claim every at: Moment {
     if result.span.has(at) { result.answer == place.offset_at(at).seconds * 1s }

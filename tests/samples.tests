@@ -2,6 +2,8 @@
 
 import expiry { Calendar, Hours, Shift, SpecialDate, Weekday, weekdays }
 import time { Date, TimeOfDay }
+import tzdata
+import zone { Zone }
 
 pub const every_day: List<Weekday> = weekdays + [:saturday, :sunday]
 
@@ -29,6 +31,8 @@ pub fn special(date: Str, times: Str = "") -> SpecialDate {
 // Takes a text such as "2027-03-25T10:30".
 pub fn utc(text: Str) -> Moment { time.parse("{text}:00Z") else panic("it isn't a time") }
 
+pub fn named(name: Str) -> Zone { tzdata.load(name) else panic("it isn't a zone") }
+
 pub fn office() -> Calendar {
   Calendar {
     weekly: [hours(weekdays, "09:00-17:00")],
@@ -44,3 +48,14 @@ pub fn office() -> Calendar {
 pub fn night_shift() -> Calendar {
   Calendar { weekly: [hours(every_day, "22:00-06:00")], special_dates: [special("2027-03-26")] }
 }
+
+pub fn early_sundays() -> Calendar { Calendar { weekly: [hours([:sunday], "01:00-02:30")] } }
+
+pub fn overlapping() -> Calendar {
+  Calendar {
+    weekly: ["09:00-13:00", "12:00-17:00", "17:00-18:00"].map(times => hours(every_day, times)),
+  }
+}
+
+pub fn always_open() -> Calendar { Calendar { weekly: [hours(every_day, "00:00-00:00")] } }
+pub fn never_open() -> Calendar { Calendar { weekly: [] } }

@@ -1,0 +1,130 @@
+// Compares generated calendars with a model that looks at lib/zone's wall clock every half hour,
+// for some weeks around a change of the clocks. Hours and offsets here are whole half hours, so
+// that tells the model about every microsecond.
+
+import expiry { Calendar, Hours, Shift, SpecialDate, Weekday }
+import random
+import time { Date, TimeOfDay }
+import zone { Zone }
+import ./samples { named, utc }
+
+const slot = 30m
+const slots_in_day = 48
+
+// Special dates and the moments that are asked about are within this many days of the change.
+const reach = 4
+
+// The model sees a usual week beyond those on each side.
+const horizon = reach + 10
+
+// Between them, these have a change of half an hour, one at midnight, and a day that was skipped.
+const odd_zones: List<Text> = [
+  "Europe/Berlin", "Australia/Lord_Howe", "America/Sao_Paulo", "Pacific/Apia",
+]
+
+// Most are in the small hours, where they meet each other and the clock changes.
+fn random_time(edit rng: random.Rng) -> TimeOfDay {
+  slots = rng.below([1, 8, 8, slots_in_day][rng.below(4)])
+  TimeOfDay.from_ms_since_midnight(slots * slot.ms())
+}
+
+fn random_shift(edit rng: random.Rng) -> Shift {
+  Shift { opens: random_time(edit rng), closes: random_time(edit rng) }
+}
+
+fn random_calendar(edit rng: random.Rng, around: Date) -> Calendar {
+  var calendar = Calendar { weekly: [] }
+  for _ in 0..rng.below(4) {
+    Shift { opens, closes } = random_shift(edit rng)
+    count = [0, 1, 3, 30][rng.below(4)]
+    days = List.filled_by(count, _ => Weekday.all[rng.below(7)])
+    calendar.weekly.push(Hours { days, opens, closes })
+  }
+
+  for _ in 0..rng.below(7) {
+    date = around.plus_days(rng.below(2 * reach + 1) - reach) else panic("it's in range")
+    count = rng.below(4)
+    calendar.special_dates.push(SpecialDate {
+      date,
+      shifts: List.filled_by(count, _ => random_shift(edit rng)),
+    })
+  }
+
+  calendar
+}
+
+fn shifts_on(date: Date, calendar: Calendar) -> List<Shift> {
+  if calendar.special_dates.last_where(entry => entry.date == date) is some(entry) {
+    return entry.shifts
+  }
+
+  calendar.weekly
+    .filter(hours => hours.days.has(Weekday.all[date.weekday() - 1]))
+    .map(hours => Shift { opens: hours.opens, closes: hours.closes })
+}
+
+fn is_open_by_wall_clock(moment: Moment, calendar: Calendar, place: Zone) -> Bool {
+  wall = place.to_local(moment)
+  yesterday = wall.date.plus_days(-1) else panic("it's in range")
+  shifts_on(wall.date, calendar).any(
+    Shift { opens, closes } => opens <= wall.time and (wall.time < closes or closes <= opens)
+  )
+    or shifts_on(yesterday, calendar)
+      .any(Shift { opens, closes } => closes <= opens and wall.time < closes)
+}
+
+type Model { calendar: Calendar, place: Zone, change: Moment, first: Moment, slots: List<Bool> }
+
+fn Model.new(edit rng: random.Rng, place: Zone) -> Model {
+  var change = utc("2011-01-01T00:00")
+  for _ in 0..=rng.below(4) {
+    change = place.next_change(change) else panic("there are more")
+  }
+
+  calendar = random_calendar(edit rng, time.date(change))
+  first = change - horizon * 24h
+  slots = List.filled_by(
+    2 * horizon * slots_in_day,
+    i => is_open_by_wall_clock(first + i * slot, calendar, place),
+  )
+  Model { calendar, place, change, first, slots }
+}
+
+// Most are on the edge of a slot, or a microsecond from it.
+fn Model.random_moment(self, edit rng: random.Rng) -> Moment {
+  range = [4, reach * slots_in_day][rng.below(2)]
+  @change + (rng.below(2 * range + 1) - range) * slot + random_nudge(edit rng)
+}
+
+fn random_nudge(edit rng: random.Rng) -> Duration {
+  [0, 0, 1, -1, rng.below(slot.micros())][rng.below(5)] * 1us
+}
+
+fn Model.working_time(self, from: Moment, to: Moment) -> Duration {
+  var total = 0s
+  for i, is_open in @slots {
+    start = @first + i * slot
+    if is_open {
+      total += (to - start).clamp(0s, slot) - (from - start).clamp(0s, slot)
+    }
+  }
+
+  total
+}
+
+// Makes a model in each zone, and checks it at several moments.
+fn try_models(seed: u64, check: fn(Model, Moment, edit random.Rng)) {
+  var rng = random.new(seed)
+  for name in odd_zones {
+    model = Model.new(edit rng, named(name))
+    for _ in 0..8 { check(model, model.random_moment(edit rng), edit rng) }
+  }
+}
+
+test "working time agrees with the model" (seed: u64) {
+  set_time_limit(120s)
+  try_models(seed, (model, from, edit rng) => {
+    to = model.random_moment(edit rng)
+    expect model.calendar.working_time(model.place, from, to) == model.working_time(from, to)
+  })
+}
