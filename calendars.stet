@@ -25,3 +25,11 @@ Calendar is Bytes
 pub fn Calendar.working_time(self, place: Zone, from: Moment, to: Moment) -> Duration {
   working_time.between(from, to, Roster.new(self), place)
 }
+
+// Returns the earliest moment, from `start` on, by which an amount of working time has passed, or
+// none if there will never be enough.
+pub fn Calendar.deadline(self, place: Zone, start: Moment, amount: Duration) -> Moment? {
+  require amount >= 0s
+
+  working_time.deadline(start, amount, Roster.new(self), place)
+}

@@ -89,3 +89,30 @@ pub fn Roster.total_at(self, wall: Int) -> Int {
   surplus = @surpluses[@unusual_dates.partition_point(unusual => unusual < date)]
   @week.total_before(date) + surplus + open_on(date, wall.floor_mod(day), @week, @special)
 }
+
+// Which kind of time to count.
+pub type State = open | closed
+
+fn Roster.total_of(self, state: State, wall: Int) -> Int {
+  if state is :open { @total_at(wall) } else { wall - @total_at(wall) }
+}
+
+// Returns how long it's in a state between two times, which may be in either order.
+pub fn Roster.time_in(self, state: State, from: Int, to: Int) -> Int {
+  (@total_of(state, to) - @total_of(state, from)).abs()
+}
+
+// Returns the furthest time on the way from `from` to `to` that takes no more than `allowance` in a
+// state to reach.
+pub fn Roster.furthest(self, state: State, from: Int, to: Int, allowance: Int) -> Int {
+  base = @total_of(state, from)
+  if (@total_of(state, to) - base).abs() <= allowance { return to }
+
+  var near = from, far = to
+  while (far - near).abs() > 1 {
+    middle = near + (far - near) / 2
+    if (@total_of(state, middle) - base).abs() <= allowance { near = middle } else { far = middle }
+  }
+
+  near
+}

@@ -3,7 +3,11 @@
 
 import zone { Zone }
 import ./local_time
-import ./roster { Roster }
+import ./roster { Roster, State }
+import ./span { Span, latest }
+
+// No zone is further from UTC, in microseconds. This is the range of zone.OffsetSeconds.
+const widest_offset = 611_999 * 1_000_000
 
 // The way from a moment up to `end`, all of it with one offset, which is in microseconds.
 data Leg { end: Moment, offset: Int }
@@ -24,4 +28,47 @@ pub fn between(from: Moment, to: Moment, roster: Roster, place: Zone) -> Duratio
   }
 
   total * 1us
+}
+
+// Returns the furthest moment on the way from `from` to `to` that takes no more than `allowance` in
+// a state to reach.
+fn furthest(
+  state: State,
+  from: Moment,
+  to: Moment,
+  allowance: Duration,
+  roster: Roster,
+  place: Zone,
+) -> Moment {
+  var at = from, left = allowance.micros()
+  while at != to {
+    Leg { end, offset } = first_leg(at, to, place)
+    (wall, wall_end) = (at.micros() + offset, end.micros() + offset)
+    spent = roster.time_in(state, wall, wall_end)
+    if spent > left {
+      return at + (roster.furthest(state, wall, wall_end, left) - wall) * 1us
+    }
+
+    left -= spent
+    at = if spent == 0 { skip_lull(state, end, to, roster) } else { end }
+  }
+
+  to
+}
+
+// Returns a moment on the way from `from` to `to` that takes no time in a state to reach, in any
+// zone. Without this, learning that a calendar never opens again would visit every clock change.
+fn skip_lull(state: State, from: Moment, to: Moment, roster: Roster) -> Moment {
+  margin = if from < to { widest_offset } else { -widest_offset }
+  wall = roster.furthest(state, from.micros() - margin, to.micros() + margin, 0)
+  distance = (wall - margin - from.micros()) * 1us
+  from + if from < to { max(distance, 0s) } else { min(distance, 0s) }
+}
+
+pub fn deadline(start: Moment, amount: Duration, roster: Roster, place: Zone) -> Moment? {
+  require amount >= 0s
+
+  if amount == 0s { return start }
+  not_yet_due = Span { last: furthest(:open, start, latest, amount - 1us, roster, place) }
+  not_yet_due.expiry()
 }

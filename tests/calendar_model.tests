@@ -112,6 +112,23 @@ fn Model.working_time(self, from: Moment, to: Moment) -> Duration {
   total
 }
 
+fn Model.last(self) -> Moment { @first + @slots.size * slot }
+
+// Returns none if it isn't within the horizon.
+fn Model.deadline(self, from: Moment, amount: Duration) -> Moment? {
+  if amount == 0s { return from }
+  var left = amount
+  for i, is_open in @slots {
+    start = max(@first + i * slot, from)
+    room = @first + (i + 1) * slot - start
+    if not is_open or room <= 0s { continue }
+    if left <= room { return start + left }
+    left -= room
+  }
+
+  none
+}
+
 // Makes a model in each zone, and checks it at several moments.
 fn try_models(seed: u64, check: fn(Model, Moment, edit random.Rng)) {
   var rng = random.new(seed)
@@ -126,5 +143,20 @@ test "working time agrees with the model" (seed: u64) {
   try_models(seed, (model, from, edit rng) => {
     to = model.random_moment(edit rng)
     expect model.calendar.working_time(model.place, from, to) == model.working_time(from, to)
+  })
+}
+
+test "deadlines agree with the model" (seed: u64) {
+  set_time_limit(120s)
+  try_models(seed, (model, start, edit rng) => {
+    amount = (rng.below([3, 100][rng.below(2)]) * slot + random_nudge(edit rng)).abs()
+    deadline = model.calendar.deadline(model.place, start, amount)
+    if model.deadline(start, amount) is some(expected) {
+      expect deadline == expected
+    } else if model.calendar.weekly.all(hours => hours.days.is_empty()) {
+      expect deadline is none
+    } else {
+      expect deadline is some(distant) and distant > model.last()
+    }
   })
 }
