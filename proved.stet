@@ -3,7 +3,7 @@
 import bytes
 import time { Date }
 import zone { Zone }
-import ./expiry { Cell, Graph, Hours, Id, Input, Reader, Rounding, Window }
+import ./expiry { Calendar, Cell, Graph, Hours, Id, Input, Reader, Rounding, Window }
 import ./local_time { is_in_calendar }
 import ./reader { time_of, would_keep }
 
@@ -63,9 +63,11 @@ pub type Question =
   | is_in(Window)
   | is_open(List<Hours>, Zone)
   | today(Zone)
+  | is_working(Calendar, Zone)
+  | next_change(Calendar, Zone)
 
 type Unit = Duration where it > 0s
-type Answer = truth(Bool) | number(Int) | date(Date)
+type Answer = truth(Bool) | number(Int) | date(Date) | moment(Moment?)
 
 fn ask(edit now: Reader, question: Question) -> Answer {
   match question {
@@ -78,6 +80,8 @@ fn ask(edit now: Reader, question: Question) -> Answer {
     :is_in(window) => :truth(now.is_in(window))
     :is_open(schedule, place) => :truth(now.is_open(schedule, place))
     :today(place) => :date(now.today(place))
+    :is_working(calendar, place) => :truth(now.is_working(calendar, place))
+    :next_change(calendar, place) => :moment(now.next_change(calendar, place))
   }
 }
 

@@ -6,13 +6,16 @@
 import bytes { Anywhere, Bytes }
 import time { Date }
 import zone { Zone }
+import ./calendars { Calendar }
 import ./cells { Cell, Id, Origin }
 import ./comparisons
 import ./intervals { Rounding, rounds_to }
 import ./local_time { Hours, is_in_calendar, is_open_at }
 import ./nodes { Formula, Nodes, Trace, follows_through, still_follows, still_holds }
+import ./roster { Roster }
 import ./span { Reading }
 import ./windows { Window }
+import ./working_time
 
 // It's unique because a copy would let a computation make readings that nobody recorded.
 pub unique type Reader {
@@ -174,6 +177,17 @@ pub fn Reader.today(edit self, place: Zone) -> Date {
   }
 
   @record(local_time.today(@time, place))
+}
+
+// Whether a calendar is open.
+pub fn Reader.is_working(edit self, calendar: Calendar, place: Zone) -> Bool {
+  @record(working_time.is_open(@time, Roster.new(calendar), place))
+}
+
+// Returns the first later moment at which a calendar closes, if it's open, or opens, if it's
+// closed. It's none if that never happens.
+pub fn Reader.next_change(edit self, calendar: Calendar, place: Zone) -> Moment? {
+  @record(working_time.next_change(@time, Roster.new(calendar), place))
 }
 
 // Limits the running computation to the time for which a reading holds, and returns its answer.

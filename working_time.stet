@@ -4,7 +4,7 @@
 import zone { Zone }
 import ./local_time
 import ./roster { Roster, State }
-import ./span { Span, latest }
+import ./span { Reading, Span, earliest, latest }
 
 // No zone is further from UTC, in microseconds. This is the range of zone.OffsetSeconds.
 const widest_offset = 611_999 * 1_000_000
@@ -71,4 +71,25 @@ pub fn deadline(start: Moment, amount: Duration, roster: Roster, place: Zone) ->
   if amount == 0s { return start }
   not_yet_due = Span { last: furthest(:open, start, latest, amount - 1us, roster, place) }
   not_yet_due.expiry()
+}
+
+fn is_open_at(at: Moment, roster: Roster, place: Zone) -> Bool {
+  wall = at.micros() + local_time.offset_at(at, place).answer.micros()
+  roster.time_in(:open, wall, wall + 1) > 0
+}
+
+pub fn is_open(now: Moment, roster: Roster, place: Zone) -> Reading<Bool> {
+  answer = is_open_at(now, roster, place)
+  other = if answer { State.closed } else { :open }
+  first = furthest(other, now, earliest, 0s, roster, place)
+
+  // This is the moment when it changes, or else the last Moment of all.
+  end = furthest(other, now, latest, 0s, roster, place)
+  last = if is_open_at(end, roster, place) == answer { end } else { end - 1us }
+  Reading { answer, span: Span { first, last } }
+}
+
+pub fn next_change(now: Moment, roster: Roster, place: Zone) -> Reading<Moment?> {
+  span = is_open(now, roster, place).span
+  Reading { answer: span.expiry(), span }
 }

@@ -1,6 +1,6 @@
 // A help desk in Berlin in 2027, when the clocks go forward on 28 March and back on 31 October.
 
-import expiry { Calendar, Graph, Reader }
+import expiry { Calendar, Derived, Graph, Reader }
 import zone { Zone }
 import ./panics { panic_of }
 import ./samples {
@@ -68,6 +68,77 @@ test "a negative amount is refused, as a unit of zero is" {
   expect refusal != "no panic" and refusal == refusal_of(plain_units(_, 0s))
 }
 
+fn is_open(edit now: Reader, calendar: Calendar) -> Bool { now.is_working(calendar, berlin()) }
+
+fn next_change(edit now: Reader, calendar: Calendar) -> Moment? {
+  now.next_change(calendar, berlin())
+}
+
+// A graph that watches whether a calendar is open, and its next change.
+type Sign { graph: Graph, is_open: Derived<Bool>, change: Derived<Moment?> }
+
+fn Sign.new(calendar: Calendar) -> Sign {
+  var graph = Graph.new(raised())
+  open = graph.derive(is_open(_, calendar))
+  change = graph.derive(next_change(_, calendar))
+  Sign { graph, is_open: open, change }
+}
+
+// Returns both answers, and checks that each expires at the next change, which is the wake time.
+fn Sign.show(edit self, now: Moment) -> (Bool, Moment?) {
+  wake = @graph.refresh(now).wake
+  change = @graph.get(@change)
+  expect wake == change and @graph.expiry(@is_open) == change and @graph.expiry(@change) == change
+  (@graph.get(@is_open), change)
+}
+
+test "the office's sign sleeps through holidays and a change of the clocks" {
+  var sign = Sign.new(office())
+  expect sign.show(at("03-25T11:00")) == (true, at("03-25T12:00"))
+  expect sign.show(at("03-25T12:00")) == (false, utc("2027-03-30T07:00"))
+  expect sign.show(at("04-02T17:00")) == (false, at("04-03T10:00"))
+  expect sign.show(at("03-25T11:00")) == (true, at("03-25T12:00"))
+}
+
+test "a night shift runs into its holiday, and doesn't begin on it" {
+  var sign = Sign.new(night_shift())
+  expect sign.show(at("03-26T03:00")) == (true, at("03-26T06:00"))
+  expect sign.show(at("03-26T06:00")) == (false, at("03-27T22:00"))
+}
+
+test "hours that the clocks repeat open twice" {
+  var sign = Sign.new(early_sundays())
+  expect sign.show(at("10-30T12:00")) == (false, utc("2027-10-30T23:00"))
+  expect sign.show(utc("2027-10-30T23:00")) == (true, utc("2027-10-31T00:30"))
+  expect sign.show(utc("2027-10-31T00:30")) == (false, utc("2027-10-31T01:00"))
+  expect sign.show(utc("2027-10-31T01:00")) == (true, utc("2027-10-31T01:30"))
+}
+
+fn sign_at(calendar: Calendar, now: Moment) -> (Bool, Moment?) {
+  var sign = Sign.new(calendar)
+  sign.show(now)
+}
+
+test "neither midnight nor a join between hours is a change" {
+  now = at("01-15T12:00")
+  christmas = Calendar { ..always_open(), special_dates: [special("2030-12-25")] }
+  expect sign_at(always_open(), now) == (true, none)
+  expect sign_at(christmas, now) == (true, utc("2030-12-24T23:00"))
+  expect sign_at(overlapping(), now) == (true, at("01-15T18:00"))
+  expect sign_at(never_open(), now) == (false, none)
+}
+
+test "hours that the clocks skip neither open nor close" {
+  skipped = Calendar { weekly: [], special_dates: [special("2027-03-28", "02:00-03:00")] }
+  expect sign_at(skipped, raised()) == (false, none)
+  gap = Calendar {
+    ..always_open(),
+    special_dates: [special("2027-03-28", "00:00-02:00 03:00-00:00")],
+  }
+
+  expect sign_at(gap, raised()) == (true, none)
+}
+
 const earliest: Moment = Moment.epoch() - (1 << 59) * 1us
 const latest: Moment = Moment.epoch() + (1 << 59) * 1us
 
@@ -83,4 +154,13 @@ test "a deadline can be as late as the last Moment" {
   expect always_open().deadline(berlin(), earliest, latest - earliest) == latest
   expect always_open().deadline(berlin(), earliest + 1us, latest - earliest) is none
   expect office().deadline(berlin(), latest, 1us) is none
+}
+
+test "a calendar can change at the very ends of time" {
+  now = each(earliest, utc("0000-01-01T00:00") - 1us, utc("9999-12-31T23:59") + 1m, latest)
+  expect sign_at(always_open(), now) == (true, none) and sign_at(never_open(), now) == (false, none)
+
+  last_night = Calendar { weekly: [], special_dates: [special("9999-12-31", "22:00-06:00")] }
+  expect sign_at(last_night, utc("9999-12-31T23:00")) == (true, utc("9999-12-31T05:00") + 24h)
+  expect sign_at(office(), latest).1 is none
 }

@@ -2,11 +2,10 @@
 // for some weeks around a change of the clocks. Hours and offsets here are whole half hours, so
 // that tells the model about every microsecond.
 
-import expiry { Calendar, Hours, Shift, SpecialDate, Weekday }
 import random
 import time { Date, TimeOfDay }
-import zone { Zone }
-import ./samples { named, utc }
+import ./expiry { Calendar, Hours, Shift, SpecialDate, Weekday }
+import ./tests/samples { named, utc }
 
 const slot = 30m
 const slots_in_day = 48
@@ -129,6 +128,20 @@ fn Model.deadline(self, from: Moment, amount: Duration) -> Moment? {
   none
 }
 
+fn Model.is_open(self, now: Moment) -> Bool { @slots[(now - @first) / slot] }
+
+// Returns the times around `now` at which it's just as open or closed. What lasts for the usual
+// week before the horizon lasts for ever.
+fn Model.stretch(self, now: Moment) -> Span {
+  here = (now - @first) / slot
+  before = @slots[..here].find_last_where(is_open => is_open != @slots[here])
+  after = @slots[here..].find_where(is_open => is_open != @slots[here])
+  Span {
+    first: before.map(i => @first + (i + 1) * slot) else earliest,
+    last: after.map(i => @first + (here + i) * slot - 1us) else latest,
+  }
+}
+
 // Makes a model in each zone, and checks it at several moments.
 fn try_models(seed: u64, check: fn(Model, Moment, edit random.Rng)) {
   var rng = random.new(seed)
@@ -158,5 +171,18 @@ test "deadlines agree with the model" (seed: u64) {
     } else {
       expect deadline is some(distant) and distant > model.last()
     }
+  })
+}
+
+test "whether it's open and its next change agree with the model, and so do their spans" (
+  seed: u64,
+) {
+  set_time_limit(120s)
+  try_models(seed, (model, now, edit _rng) => {
+    roster = Roster.new(model.calendar)
+    open = is_open(now, roster, model.place)
+    change = next_change(now, roster, model.place)
+    expect open.answer == model.is_open(now) and open.span == model.stretch(now)
+    expect change.answer == model.stretch(now).expiry() and change.span == model.stretch(now)
   })
 }
