@@ -41,9 +41,9 @@ pub fn until(now: Moment, end: Moment, unit: Duration, rounding: Rounding) -> Re
 }
 
 // A length in whole units, and how much shorter or longer it could be with the same count.
-data Rounded { count: Int, below: Duration, above: Duration }
+pub data Rounded { count: Int, below: Duration, above: Duration }
 
-fn round(length: Duration, unit: Duration, rounding: Rounding) -> Rounded {
+pub fn round(length: Duration, unit: Duration, rounding: Rounding) -> Rounded {
   require unit > 0s
 
   step = unit.micros()

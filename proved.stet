@@ -65,6 +65,8 @@ pub type Question =
   | today(Zone)
   | is_working(Calendar, Zone)
   | next_change(Calendar, Zone)
+  | working_since(Calendar, Zone, Moment, Unit, Rounding)
+  | working_until(Calendar, Zone, Moment, Unit, Rounding)
 
 type Unit = Duration where it > 0s
 type Answer = truth(Bool) | number(Int) | date(Date) | moment(Moment?)
@@ -82,6 +84,10 @@ fn ask(edit now: Reader, question: Question) -> Answer {
     :today(place) => :date(now.today(place))
     :is_working(calendar, place) => :truth(now.is_working(calendar, place))
     :next_change(calendar, place) => :moment(now.next_change(calendar, place))
+    :working_since(calendar, place, start, unit, rounding) =>
+      :number(now.working_since(calendar, place, start, unit, rounding))
+    :working_until(calendar, place, end, unit, rounding) =>
+      :number(now.working_until(calendar, place, end, unit, rounding))
   }
 }
 

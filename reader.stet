@@ -190,6 +190,34 @@ pub fn Reader.next_change(edit self, calendar: Calendar, place: Zone) -> Moment?
   @record(working_time.next_change(@time, Roster.new(calendar), place))
 }
 
+// Like `since`, but counts only the time for which a calendar is open.
+pub fn Reader.working_since(
+  edit self,
+  calendar: Calendar,
+  place: Zone,
+  start: Moment,
+  unit: Duration,
+  rounding: Rounding = :down,
+) -> Int {
+  require unit > 0s
+
+  @record(working_time.since(@time, start, unit, rounding, Roster.new(calendar), place))
+}
+
+// Like `until`, but counts only the time for which a calendar is open.
+pub fn Reader.working_until(
+  edit self,
+  calendar: Calendar,
+  place: Zone,
+  end: Moment,
+  unit: Duration,
+  rounding: Rounding = :up,
+) -> Int {
+  require unit > 0s
+
+  @record(working_time.until(@time, end, unit, rounding, Roster.new(calendar), place))
+}
+
 // Limits the running computation to the time for which a reading holds, and returns its answer.
 fn Reader.record<T: Owned>(edit self, take reading: Reading<T>) -> T {
   claim every time: Moment {

@@ -2,6 +2,7 @@
 // just open time on the wall clock, so the work here grows only with how often the clocks change.
 
 import zone { Zone }
+import ./intervals { Rounded, Rounding }
 import ./local_time
 import ./roster { Roster, State }
 import ./span { Reading, Span, earliest, latest }
@@ -92,4 +93,48 @@ pub fn is_open(now: Moment, roster: Roster, place: Zone) -> Reading<Bool> {
 pub fn next_change(now: Moment, roster: Roster, place: Zone) -> Reading<Moment?> {
   span = is_open(now, roster, place).span
   Reading { answer: span.expiry(), span }
+}
+
+pub fn since(
+  now: Moment,
+  start: Moment,
+  unit: Duration,
+  rounding: Rounding,
+  roster: Roster,
+  place: Zone,
+) -> Reading<Int> {
+  require unit > 0s
+
+  Rounded { count, below, above } =
+    intervals.round(between(start, now, roster, place), unit, rounding)
+  Reading { answer: count, span: span_around(now, below, above, roster, place) }
+}
+
+pub fn until(
+  now: Moment,
+  end: Moment,
+  unit: Duration,
+  rounding: Rounding,
+  roster: Roster,
+  place: Zone,
+) -> Reading<Int> {
+  require unit > 0s
+
+  Rounded { count, below, above } =
+    intervals.round(between(now, end, roster, place), unit, rounding)
+  Reading { answer: count, span: span_around(now, above, below, roster, place) }
+}
+
+// Returns the moments from `before` earlier than `now` to `after` later, in working time.
+fn span_around(
+  now: Moment,
+  before: Duration,
+  after: Duration,
+  roster: Roster,
+  place: Zone,
+) -> Span {
+  Span {
+    first: furthest(:open, now, earliest, before, roster, place),
+    last: furthest(:open, now, latest, after, roster, place),
+  }
 }

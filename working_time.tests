@@ -142,6 +142,23 @@ fn Model.stretch(self, now: Moment) -> Span {
   }
 }
 
+// Checks that a reading has the count that `count_at` gives, for exactly as long as that gives it.
+fn Model.check_count(self, now: Moment, reading: Reading<Int>, count_at: fn(Moment) -> Int) {
+  Span { first, last } = reading.span
+  expect reading.span.has(now) and count_at(now) == reading.answer
+  expect count_at(first) == reading.answer and count_at(last) == reading.answer
+  if first > @first { expect count_at(first - 1us) != reading.answer }
+  if last < @last() { expect count_at(last + 1us) != reading.answer }
+}
+
+fn rounded(length: Duration, unit: Duration, rounding: Rounding) -> Int {
+  match rounding {
+    :down => length.micros().floor_div(unit.micros())
+    :up => length.micros().ceil_div(unit.micros())
+    :nearest => (2 * length.micros() + unit.micros()).floor_div(2 * unit.micros())
+  }
+}
+
 // Makes a model in each zone, and checks it at several moments.
 fn try_models(seed: u64, check: fn(Model, Moment, edit random.Rng)) {
   var rng = random.new(seed)
@@ -184,5 +201,19 @@ test "whether it's open and its next change agree with the model, and so do thei
     change = next_change(now, roster, model.place)
     expect open.answer == model.is_open(now) and open.span == model.stretch(now)
     expect change.answer == model.stretch(now).expiry() and change.span == model.stretch(now)
+  })
+}
+
+test "timers agree with the model, and so do their spans" (seed: u64) {
+  set_time_limit(120s)
+  try_models(seed, (model, now, edit rng) => {
+    roster = Roster.new(model.calendar)
+    anchor = model.random_moment(edit rng)
+    unit = [1us, 7us, 1m, 30m, 45m, 8h][rng.below(6)]
+    rounding = Rounding.all[rng.below(3)]
+    spent = since(now, anchor, unit, rounding, roster, model.place)
+    model.check_count(now, spent, at => rounded(model.working_time(anchor, at), unit, rounding))
+    left = until(now, anchor, unit, rounding, roster, model.place)
+    model.check_count(now, left, at => rounded(model.working_time(at, anchor), unit, rounding))
   })
 }

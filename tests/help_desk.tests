@@ -1,6 +1,6 @@
 // A help desk in Berlin in 2027, when the clocks go forward on 28 March and back on 31 October.
 
-import expiry { Calendar, Derived, Graph, Reader }
+import expiry { Calendar, Derived, Graph, Input, Reader, Rounding }
 import zone { Zone }
 import ./panics { panic_of }
 import ./samples {
@@ -137,6 +137,103 @@ test "hours that the clocks skip neither open nor close" {
   }
 
   expect sign_at(gap, raised()) == (true, none)
+}
+
+fn spent(edit now: Reader, unit: Duration) -> Int {
+  now.working_since(office(), berlin(), raised(), unit)
+}
+
+fn spent_rounded(edit now: Reader, unit: Duration, rounding: Rounding) -> Int {
+  now.working_since(office(), berlin(), raised(), unit, rounding)
+}
+
+fn left(edit now: Reader, unit: Duration) -> Int {
+  now.working_until(office(), berlin(), at("03-30T15:30"), unit)
+}
+
+// A graph that watches one count.
+type Timer { graph: Graph, count: Derived<Int> }
+
+fn Timer.new(take compute: fn(edit Reader) -> Int) -> Timer {
+  var graph = Graph.new(raised())
+  count = graph.derive(compute)
+  Timer { graph, count }
+}
+
+// Returns the count and the wake time.
+fn Timer.show(edit self, now: Str) -> (Int, Moment?) {
+  wake = @graph.refresh(at(now)).wake
+  (@graph.get(@count), wake)
+}
+
+test "working time since a moment stands still while the office is closed" {
+  var hours = Timer.new(spent(_, 1h))
+  expect hours.show("03-25T11:45") == (1, at("03-30T09:30"))
+  expect hours.show("03-24T16:00") == (-3, at("03-24T16:30"))
+
+  var minutes_up = Timer.new(spent_rounded(_, 1m, :up))
+  expect minutes_up.show("03-25T12:00") == (90, at("03-30T09:00") + 1us)
+
+  var nearest_hours = Timer.new(spent_rounded(_, 1h, :nearest))
+  expect nearest_hours.show("03-25T12:00") == (2, at("03-30T10:00"))
+}
+
+test "a countdown of working time stands still too, and goes on below zero" {
+  var minutes = Timer.new(left(_, 1m))
+  expect minutes.show("03-25T11:59") == (391, at("03-25T12:00"))
+  expect minutes.show("03-25T12:00") == (390, at("03-30T09:01"))
+  expect minutes.show("03-30T15:30") == (0, at("03-30T15:31"))
+  expect minutes.show("03-31T10:00") == (-150, at("03-31T10:01"))
+}
+
+fn seconds_never_worked(edit now: Reader, start: Moment) -> Int {
+  now.working_since(never_open(), berlin(), start, 1s)
+}
+
+test "a timer on a calendar with no hours never wakes" (start: Moment) {
+  var seconds = Timer.new(seconds_never_worked(_, start))
+  expect seconds.show("01-15T12:00") == (0, none)
+}
+
+test "a unit of working time has to be positive" {
+  unit = each(0s, -1m)
+  expect refusal_of(spent(_, unit)) == refusal_of(plain_units(_, unit))
+  expect refusal_of(left(_, unit)) == refusal_of(plain_units(_, unit))
+}
+
+fn is_desk_open(edit now: Reader, desk: Input<Calendar>) -> Bool {
+  now.is_working(now.get(desk), berlin())
+}
+
+fn desk_change(edit now: Reader, desk: Input<Calendar>) -> Moment? {
+  now.next_change(now.get(desk), berlin())
+}
+
+fn deadline(edit now: Reader, desk: Input<Calendar>) -> Moment? {
+  now.get(desk).deadline(berlin(), raised(), 8h)
+}
+
+fn minutes_left(edit now: Reader, desk: Input<Calendar>, due: Derived<Moment?>) -> Int? {
+  now.working_until(now.get(desk), berlin(), try now.get(due), 1m)
+}
+
+test "a holiday that's added changes just the answers that it reaches" {
+  now = at("03-28T12:00")
+  var graph = Graph.new(now), calendar = office()
+  desk = graph.input(calendar)
+  open = graph.derive(is_desk_open(_, desk))
+  change = graph.derive(desk_change(_, desk))
+  due = graph.derive(deadline(_, desk))
+  minutes = graph.derive(minutes_left(_, desk, due))
+  expect graph.refresh(now).wake == at("03-30T09:00")
+
+  calendar.special_dates.push(special("2027-03-30"))
+  graph.set(desk, calendar)
+  update = graph.refresh(now)
+  expect update.changed.keys() == [change.id, due.id] and update.wake == at("03-31T09:00")
+  expect graph.get(change) == at("03-31T09:00") and graph.get(due) == at("03-31T15:30")
+  expect not graph.get(open) and graph.get(minutes) == 390
+  expect graph.expiry(due) is none
 }
 
 const earliest: Moment = Moment.epoch() - (1 << 59) * 1us
