@@ -2,10 +2,11 @@
 // are a few microseconds from 1970, so the model can find the wake time by trying each one in turn.
 // That year began at midnight between a Wednesday and a Thursday, when the local readings turn too.
 
-import expiry { Derived, Graph, Hours, Input, Reader, Rounding, Window }
+import expiry { Calendar, Derived, Graph, Hours, Input, Reader, Rounding, Window }
 import random
 import time { TimeOfDay }
 import zone { Zone }
+import ./samples
 
 // A graph starts with these, and they then come and go.
 const input_count = 3
@@ -23,9 +24,12 @@ const day = 24 * hour
 const week = 7 * day
 
 // Returns the times from `time` on at which a reading may be the first to change. The local ones do
-// beyond the horizon, as Thursday's first hour ends, as Friday begins and on the next Wednesday.
+// beyond the horizon, as Thursday's first hour ends, as Friday begins and on the next Wednesday,
+// when working time starts to pass again.
 fn times_from(time: Int) -> List<Int> {
-  List.filled_by(horizon + 1 - time, i => time + i) + [hour, day, week - hour]
+  List.filled_by(horizon + 1 - time, i => time + i)
+    + [hour, day]
+    + List.filled_by(longest_period + 1, i => week - hour + i)
 }
 
 type Term =
@@ -40,6 +44,10 @@ type Term =
   | is_first_hour  // Of a Thursday.
   | is_last_hour   // Of a Wednesday.
   | weekday
+  | is_working(Int)  // These four make their calendar from that input.
+  | next_change(Int)
+  | working_since(Int, Int, Int, Rounding)
+  | working_until(Int, Int, Int, Rounding)
   | sum(Term, Term)
   | if_odd(Term, Term, Term)
   | trap  // It panics, which shows if a branch is run when it isn't taken.
@@ -50,7 +58,7 @@ fn random_term(edit rng: random.Rng, inputs: [Int], values: [Int], depth: Int) -
   anchor = rng.below(2 * reach + 1) - reach
   period = 1 + rng.below(longest_period)
   rounding = Rounding.all[rng.below(3)]
-  match rng.below(if depth == 0 { 12 } else { 22 }) {
+  match rng.below(if depth == 0 { 14 } else { 26 }) {
     0 => :number(anchor)
     1 => :has_reached(input)
     2 => :is_after(anchor)
@@ -60,7 +68,10 @@ fn random_term(edit rng: random.Rng, inputs: [Int], values: [Int], depth: Int) -
     6..=8 if rng.choice(values) is some(value) => :value(value)
     6..=10 => :input(input)
     11 => [Term.is_first_hour, :is_last_hour, :weekday][rng.below(3)]
-    12..=13 => :sum(
+    12 => [Term.is_working(input), :next_change(input)][rng.below(2)]
+    13 if rng.below(2) == 0 => :working_since(input, anchor, period, rounding)
+    13 => :working_until(input, anchor, period, rounding)
+    14..=16 => :sum(
       random_term(edit rng, inputs, values, depth - 1),
       random_term(edit rng, inputs, values, depth - 1),
     )
@@ -79,6 +90,18 @@ data Cells { inputs: List<Input<Int>>, values: List<Derived<Int>> }
 fn at(micros: Int) -> Moment { Moment.epoch() + micros * 1us }
 
 fn on_the_hour(hours: Int) -> TimeOfDay { TimeOfDay.of(hours, 0, 0) else panic("it's in range") }
+
+// It's open for Wednesday's last hour, and for the first hour of 1970 too if the number is odd.
+fn calendar(number: Int) -> Calendar {
+  Calendar {
+    weekly: [samples.hours([:wednesday], "23:00-00:00")],
+    special_dates: if number % 2 != 0 {
+      [samples.special("1970-01-01", "00:00-01:00")]
+    } else {
+      []
+    },
+  }
+}
 
 fn compute(edit now: Reader, term: Term, cells: Cells) -> Int {
   match term {
@@ -101,6 +124,19 @@ fn compute(edit now: Reader, term: Term, cells: Cells) -> Int {
       Int(now.is_open([hours], Zone.new_utc()))
     }
     :weekday => now.today(Zone.new_utc()).weekday()
+    :is_working(i) => Int(now.is_working(calendar(now.get(cells.inputs[i])), Zone.new_utc()))
+    :next_change(i) => {
+      change = now.next_change(calendar(now.get(cells.inputs[i])), Zone.new_utc())
+      (change else panic("it opens every week")).micros()
+    }
+    :working_since(i, anchor, unit, rounding) => {
+      desk = calendar(now.get(cells.inputs[i]))
+      now.working_since(desk, Zone.new_utc(), at(anchor), unit * 1us, rounding)
+    }
+    :working_until(i, anchor, unit, rounding) => {
+      desk = calendar(now.get(cells.inputs[i]))
+      now.working_until(desk, Zone.new_utc(), at(anchor), unit * 1us, rounding)
+    }
     :sum(a, b) => compute(edit now, a, cells) + compute(edit now, b, cells)
     :if_odd(test, a, b) => {
       if compute(edit now, test, cells) % 2 != 0 {
@@ -127,6 +163,16 @@ fn rounded(length: Int, unit: Int, rounding: Rounding) -> Int {
   }
 
   whole.to_int() else panic("it's small")
+}
+
+// Returns when the calendar that's made from an input closes, before it opens at `week - hour`.
+fn Model.closing(self, input: Int) -> Int? {
+  if (try @inputs.get(input)) % 2 != 0 { hour } else { 0 }
+}
+
+fn Model.worked(self, input: Int, from: Int, to: Int) -> Int? {
+  closing = try @closing(input)
+  min(to, closing) - min(from, closing) + max(to, week - hour) - max(from, week - hour)
 }
 
 // Evaluates a term, and adds each answer that it gets from the clock to `answers`. Returns none if
@@ -157,6 +203,13 @@ fn Model.evaluate(self, term: Term, time: Int, edit answers: List<Int>) -> Int? 
     :is_first_hour => Int(time.floor_mod(week) < hour)
     :is_last_hour => Int(time.floor_mod(week) >= week - hour)
     :weekday => (time.floor_div(day) + 3).floor_mod(7) + 1
+    :is_working(i) => Int(time < (try @closing(i)) or time >= week - hour)
+    :next_change(i) => [try @closing(i), week - hour, week].first_where(change => change > time)
+      else panic("it's within a week")
+    :working_since(i, anchor, unit, rounding) =>
+      rounded(try @worked(i, anchor, time), unit, rounding)
+    :working_until(i, anchor, unit, rounding) =>
+      rounded(try @worked(i, time, anchor), unit, rounding)
   }
 
   answers.push(answer)
