@@ -3,8 +3,9 @@
 import bytes { Bytes }
 import time { Date, TimeOfDay }
 import zone { Zone }
-import ./local_time { Hours }
+import ./local_time { Hours, Weekday, wall_clock }
 import ./roster { Roster }
+import ./span { earliest }
 import ./working_time
 
 // Open from `opens` until just before `closes`. If `closes` isn't later than `opens`, it's on the
@@ -20,9 +21,91 @@ pub data Calendar { weekly: List<Hours>, special_dates: List<SpecialDate> = [] }
 
 Calendar is Bytes
 
+// The spec functions define what the claims mean. Dates are numbered from the start of 1970, and
+// times are in microseconds.
+const day = 86_400_000_000
+
+// Whether a shift is open at some time after the midnight that began its date.
+pub spec fn Shift.covers(self, elapsed: Int) -> Bool {
+  opens = @opens.ms_since_midnight() * 1000
+  closes = @closes.ms_since_midnight() * 1000
+  opens <= elapsed < if opens < closes { closes } else { closes + day }
+}
+
+// Whether any weekly hours that open on a day of the week, which is 0 for Monday, cover a time.
+pub spec fn covers_weekly(weekly: [Hours], position: Int, elapsed: Int) -> Bool {
+  any hours in weekly {
+    (any weekday in hours.days { Int(weekday) == position })
+      and Shift { opens: hours.opens, closes: hours.closes }.covers(elapsed)
+  }
+}
+
+// Returns the position of the last entry for a date.
+pub spec fn find_date(entries: [SpecialDate], date: Int) -> Int? {
+  entries.find_last_where(entry => entry.date.day_number() == date)
+}
+
+// Whether any hours that open on a date cover a time.
+pub spec fn Calendar.covers(self, date: Int, elapsed: Int) -> Bool {
+  if find_date(@special_dates, date) is some(last) {
+    any shift in @special_dates[last].shifts { shift.covers(elapsed) }
+  } else {
+    covers_weekly(@weekly, (date + Int(Weekday.thursday)).floor_mod(7), elapsed)
+  }
+}
+
+// Whether it's open when a wall clock shows a time.
+pub spec fn Calendar.is_open_on(self, wall: Int) -> Bool {
+  opaque
+
+  (date, elapsed) = (wall.floor_div(day), wall.floor_mod(day))
+  @covers(date, elapsed) or @covers(date - 1, elapsed + day)
+}
+
+pub spec fn Calendar.is_open_at(self, place: Zone, at: Moment) -> Bool {
+  @is_open_on(wall_clock(at, place))
+}
+
+// Counts the microseconds before a moment in which it's open, one by one.
+pub spec fn Calendar.worked_before(self, place: Zone, at: Moment) -> Int {
+  opaque
+
+  decreases at.micros() - earliest.micros()
+
+  if at == earliest { return 0 }
+  @worked_before(place, at - 1us) + Int(@is_open_at(place, at - 1us))
+}
+
+pub spec fn Calendar.worked(self, place: Zone, from: Moment, to: Moment) -> Int {
+  @worked_before(place, to) - @worked_before(place, from)
+}
+
+// Whether `change` is the first moment after `now` at which it opens or closes, or none for never.
+pub spec fn Calendar.changes_next(self, place: Zone, now: Moment, change: Moment?) -> Bool {
+  opaque
+
+  is_open = @is_open_at(place, now)
+  if change is some(moment) and (moment <= now or @is_open_at(place, moment) == is_open) {
+    return false
+  }
+
+  every at: Moment {
+    at < now or (change is some(moment) and at >= moment) or @is_open_at(place, at) == is_open
+  }
+}
+
+proof fn one_change_is_next(calendar: Calendar, place: Zone, now: Moment, a: Moment?, b: Moment?) {
+  require calendar.changes_next(place, now, a) and calendar.changes_next(place, now, b)
+
+  about calendar.changes_next(place, now, a), calendar.changes_next(place, now, b)
+  claim a == b
+}
+
 // Returns the real time that passes while the calendar is open, from one moment to another. It's
 // negative if `to` is the earlier.
 pub fn Calendar.working_time(self, place: Zone, from: Moment, to: Moment) -> Duration {
+  claim result.micros() == @worked(place, from, to)
+
   working_time.between(from, to, Roster.new(self), place)
 }
 
@@ -30,6 +113,10 @@ pub fn Calendar.working_time(self, place: Zone, from: Moment, to: Moment) -> Dur
 // none if there will never be enough.
 pub fn Calendar.deadline(self, place: Zone, start: Moment, amount: Duration) -> Moment? {
   require amount >= 0s
+  claim every at: Moment {
+    (result is some(due) and at >= due)
+      == (at >= start and @worked(place, start, at) >= amount.micros())
+  }
 
   working_time.deadline(start, amount, Roster.new(self), place)
 }

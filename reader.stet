@@ -181,12 +181,20 @@ pub fn Reader.today(edit self, place: Zone) -> Date {
 
 // Whether a calendar is open.
 pub fn Reader.is_working(edit self, calendar: Calendar, place: Zone) -> Bool {
+  claim every time: Moment {
+    if time == @time or @run.span.has(time) { result == calendar.is_open_at(place, time) }
+  }
+
   @record(working_time.is_open(@time, Roster.new(calendar), place))
 }
 
 // Returns the first later moment at which a calendar closes, if it's open, or opens, if it's
 // closed. It's none if that never happens.
 pub fn Reader.next_change(edit self, calendar: Calendar, place: Zone) -> Moment? {
+  claim every time: Moment {
+    if time == @time or @run.span.has(time) { calendar.changes_next(place, time, result) }
+  }
+
   @record(working_time.next_change(@time, Roster.new(calendar), place))
 }
 
@@ -200,6 +208,11 @@ pub fn Reader.working_since(
   rounding: Rounding = :down,
 ) -> Int {
   require unit > 0s
+  claim every time: Moment {
+    if time == @time or @run.span.has(time) {
+      rounds_to(calendar.worked(place, start, time), unit.micros(), rounding, result)
+    }
+  }
 
   @record(working_time.since(@time, start, unit, rounding, Roster.new(calendar), place))
 }
@@ -214,6 +227,11 @@ pub fn Reader.working_until(
   rounding: Rounding = :up,
 ) -> Int {
   require unit > 0s
+  claim every time: Moment {
+    if time == @time or @run.span.has(time) {
+      rounds_to(calendar.worked(place, time, end), unit.micros(), rounding, result)
+    }
+  }
 
   @record(working_time.until(@time, end, unit, rounding, Roster.new(calendar), place))
 }
