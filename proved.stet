@@ -4,8 +4,9 @@ import bytes
 import time { Date }
 import zone { Zone }
 import ./expiry { Calendar, Cell, Graph, Hours, Id, Input, Reader, Rounding, Window }
-import ./local_time { is_in_calendar }
+import ./local_time { is_in_calendar, is_open_at }
 import ./reader { time_of, would_keep }
+import ./working_time { work_fits_in }
 
 // A cell that's kept as a value comes back as the same cell, of the same graph.
 pub proof fn a_kept_cell_is_the_same<T, Kind>(cell: Cell<T, Kind>) {
@@ -49,6 +50,32 @@ pub fn nothing_is_missed_by_sleeping(
       if graph.is_watched(id) { graph.node(id)?.value == asleep.node(id)?.value }
     }
   )
+}
+
+// However its hours overlap and the clocks change, nobody is charged for more time than has passed.
+pub proof fn no_time_is_worked_twice(calendar: Calendar, place: Zone, from: Moment, to: Moment) {
+  require from <= to
+  claim 0s <= calendar.working_time(place, from, to) <= to - from
+
+  work_fits_in(from, to, calendar, place)
+}
+
+// Someone who works until a deadline has had all the time that they were given, and no more.
+pub proof fn a_deadline_is_fair(calendar: Calendar, place: Zone, start: Moment, amount: Duration) {
+  require amount >= 0s
+  claim if calendar.deadline(place, start, amount) is some(due) {
+    due >= start and calendar.working_time(place, start, due) == amount
+  }
+
+  if calendar.deadline(place, start, amount) is some(due) and due > start {
+    work_fits_in(due - 1us, due, calendar, place)
+  }
+}
+
+// Moving weekly hours into a calendar doesn't change when they're open.
+pub proof fn weekly_hours_mean_the_same(calendar: Calendar, place: Zone, at: Moment) {
+  require calendar.special_dates.is_empty()
+  claim calendar.is_open_at(place, at) == is_open_at(at, calendar.weekly, place)
 }
 
 // All that a computation can ask. test/methods.sh fails unless `ask` calls each of the Reader's

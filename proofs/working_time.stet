@@ -21,7 +21,7 @@ spec fn time_in(state: State, a: Moment, b: Moment, calendar: Calendar, place: Z
   (total_before(state, b, calendar, place) - total_before(state, a, calendar, place)).abs()
 }
 
-proof fn work_fits_in(from: Moment, to: Moment, calendar: Calendar, place: Zone) {
+pub proof fn work_fits_in(from: Moment, to: Moment, calendar: Calendar, place: Zone) {
   require from <= to
   decreases to.micros() - from.micros()
   claim 0 <= calendar.worked(place, from, to) <= to.micros() - from.micros()
