@@ -39,8 +39,72 @@ A computation is a named function that takes a `Reader`. The Reader never gives 
 | `now.is_in(Window { start, length, period })` | Whether a window that repeats at a fixed period is open. |
 | `now.is_open([Hours { days, opens, closes }], zone)` | Whether a time zone's wall clock is within some weekly hours. |
 | `now.today(zone)` | The date in a time zone. |
+| `now.is_working(calendar, zone)` | Whether a [calendar](#calendars) is open. |
+| `now.next_change(calendar, zone)` | The first later moment at which it closes or opens, or none if it never does. |
+| `now.working_since(calendar, zone, start, unit)`, `now.working_until(calendar, zone, end, unit)` | Like `since` and `until`, with the same roundings, but counting only while it's open. |
 
-Ask only what you need, since each answer that expires is a wakeup. To choose between minutes and hours, test `now.is_before(posted + 1h)`, and not `now.since(posted, 1m) < 60`, which expires every minute. `is_open` and `today` also expire whenever the zone's clocks change, and `is_open` can where one stretch of hours runs into another, so a shop that never closes wakes you each midnight.
+Ask only what you need, since each answer that expires is a wakeup. To choose between minutes and hours, test `now.is_before(posted + 1h)`, and not `now.since(posted, 1m) < 60`, which expires every minute. `is_open` and `today` also expire whenever the zone's clocks change, and `is_open` can where one stretch of hours runs into another, so a shop that never closes wakes you each midnight. The four questions about a calendar have no such spare wakeups: each expires exactly when its answer changes.
+
+## Calendars
+A `Calendar { weekly, special_dates }` has a list of `Hours`, and a list of `SpecialDate { date, shifts }`. It's a value like any other, so make it an input if you'll add holidays while the program runs. Two of its methods don't involve the present time, so they work with or without a graph, and cause no wakeup:
+
+| Call | What it returns |
+|-|-|
+| `calendar.working_time(zone, from, to)` | The real time that passes while it's open, to the microsecond. It's negative if `to` is the earlier. |
+| `calendar.deadline(zone, start, amount)` | The earliest moment, from `start` on, by which that much working time has passed, or none if there will never be enough. An amount that runs out at closing time is due then. |
+
+- **A special date's shifts replace the weekly hours that open on that date,** so with none it's a holiday. Hours that opened the evening before still run to their end. The dates may be in any order, and if one is given twice, the later entry counts.
+- **A `Shift { opens, closes }` follows the wall clock, as Hours do.** It includes its opening and leaves out its closing, and runs into the next day if it closes at or before its opening time. Hours that overlap or touch count once.
+- **Beyond the years 0 to 9999, the weekly hours go on, and the zone's clocks no longer change.** Time ends with the last Moment, about 18,000 years after 1970, so a change or a deadline that would be later is none.
+
+This help desk closes early before Easter. In place of sleeping, it jumps to each wake time:
+
+```stet
+import local/expiry { Calendar, Graph, Hours, Input, Reader, Shift, SpecialDate, weekdays }
+import time { Date, TimeOfDay }
+import tzdata
+import zone { Zone }
+
+fn board(edit now: Reader, desk: Input<Calendar>, place: Zone, raised: Moment) -> Text {
+  calendar = now.get(desk)
+  due = calendar.deadline(place, raised, 8h) else return "no deadline"
+  left = "{now.working_until(calendar, place, due, 1m)} working minutes left"
+  if now.is_working(calendar, place) { return "open, {left}" }
+  opening = now.next_change(calendar, place) else return "closed for good, {left}"
+  "opens {place.format("%A %H:%M", opening)}, {left}"
+}
+
+fn hour(number: Int) -> TimeOfDay { TimeOfDay.of(number, 0, 0) else panic("it's an hour") }
+fn march(day: Int) -> Date { Date.of(2027, 3, day) else panic("it's a date") }
+
+fn main() {
+  berlin = tzdata.load("Europe/Berlin") else panic("it's a zone")
+  office = Calendar {
+    weekly: [Hours { days: weekdays, opens: hour(9), closes: hour(17) }],
+    special_dates: [
+      SpecialDate { date: march(25), shifts: [Shift { opens: hour(9), closes: hour(12) }] },
+      SpecialDate { date: march(26), shifts: [] },
+      SpecialDate { date: march(29), shifts: [] },
+    ],
+  }
+
+  raised = berlin.start_of_day(march(25)) + 10h + 30m
+  var now = raised + 89m, graph = Graph.new(now)
+  label = graph.derive(board(_, graph.input(office), berlin, raised))
+  for _ in 0..4 {
+    update = graph.refresh(now)
+    Console.print("{berlin.format("%a %H:%M", now)}  {graph.get(label)}")
+    now = update.wake else return
+  }
+}
+```
+
+```text
+Thu 11:59  open, 391 working minutes left
+Thu 12:00  opens Tuesday 09:00, 390 working minutes left
+Tue 09:00  open, 390 working minutes left
+Tue 09:01  open, 389 working minutes left
+```
 
 ## The graph
 | Call | What it does |
@@ -67,6 +131,8 @@ Ask only what you need, since each answer that expires is a wakeup. To choose be
 ## Speed
 A refresh looks only at the values that have expired or that an edit reaches, and at what those read. A helper that nobody reads any more is visited once, and then costs no time. With 100,000 labels, a wakeup that changes one takes about 1 µs, computing them all takes 100 ms, and they use about 60 MB. Each value keeps its own copy of its function's arguments, so share a large one, such as a Zone, with `Frozen.of`. Helpers that read each other nest like function calls, and so do watched values if you `get` one before a refresh. A chain of 100,000 small computations fits in a native program's stack, and a much longer one panics.
 
+Each question about a calendar reads all of it, and then takes a step for each change of the clocks that it has to cross. With 1,000 special dates, one that covers the years 0 to 9999 takes under 100 ms. With 100, computing 1,000 timers that began a year ago takes about 40 ms. A zone from a TZ string that has daylight saving time all year is an exception: lib/zone takes milliseconds to find that its clocks never change, so there those timers take seconds. lib/tzdata has no such zone.
+
 ## What's proved
 These are about calls that return. A value's *limits* are the first and last moments for which its result is kept.
 
@@ -74,6 +140,12 @@ These are about calls that return. A value's *limits* are the first and last mom
 - The comparisons, `since`, `until`, `is_in` and `is_open` give the right answer, and limit the computation to times at which that answer is still right, before now as well as after. So does `today`, in the years 0 to 9999. `is_open` and `today` take lib/zone's word for a zone's offsets and dates.
 - No method of the Reader gives a stale answer: asking again gives the same one, at any time within the limits that it recorded, while the values that it recorded reading are the same. `today` is covered in those same years, and `get` for an Int input, which runs the same code as any other cell.
 - The expiry that's worked out for a comparison, `since`, `until` or `is_in` isn't early: the answer really does change then.
+
+**Calendars** (calendars.stet says what's meant, and working_time.stet, reader.stet and proved.stet have the claims)
+- `is_working` and `next_change` follow the rules for weekly hours and special dates above. `working_time` gives just what counting each open microsecond would, and `working_since` and `working_until` round that count. `deadline` gives the earliest moment with enough, and none only if there's no such Moment. That holds for every calendar, zone and Moment, taking lib/zone's word for the offsets.
+- Each of the four questions limits the computation to times at which its answer is still right. The limits that are worked out for it are exact, before now as well as after: the answer is different a microsecond beyond either.
+- From one moment to a later one, the working time is never negative, or more than the time that passed. From a start to its deadline, it's exactly the amount that was given.
+- A calendar with no special dates is open exactly when `is_open` says that its weekly hours are.
 
 **Carrying limits and edits from one value to the next** (nodes.stet and reader.stet)
 - A result is only reused while the time is within the limits of its own readings, and every value that it read is still there, unchanged and good for that time. That holds however indirect the reads are, and after any edits, removals and moves of the clock. `get` returns such a result, or a new one.
@@ -99,7 +171,7 @@ No claim shows that a computation has no other way to read the time or a value. 
 
 ## What's checked at run time
 Each of these panics if it's false:
-- A unit or a period is positive.
+- A unit or a period is positive, and a deadline's amount isn't negative.
 - A cell isn't a stranger.
 - A cell that's read, set or watched hasn't been removed, and no value depends on itself.
 - A cell that's set is an input. `set`'s signature also rules out a derived value of the same graph.
@@ -112,4 +184,4 @@ Each of these panics if it's false:
 - That a stranger's panic says why, and that a graph never refuses a cell of its own.
 - That a correct program never panics or hangs, the order of the changed values, and the speed.
 
-tests/model.tests runs generated graphs beside a model that computes everything afresh, and compares each value, reported change and wake time. Those graphs use every kind of reading, move the clock both ways, add and remove cells, and have branches that panic if they're run. `is_open` and `today` are also compared with lib/zone's wall clock around clock changes. tests/strangers.tests tries each call with the cells of generated pairs of graphs. test/scale.stet runs graphs of 100,000 values, including the chain of helpers. test/idle.stet checks that values which a call has no need of don't slow it down.
+tests/model.tests runs generated graphs beside a model that computes everything afresh, and compares each value, reported change and wake time. Those graphs use every kind of reading, move the clock both ways, add and remove cells, and have branches that panic if they're run. `is_open` and `today` are also compared with lib/zone's wall clock around clock changes, and so is every question about generated calendars, in working_time.tests. tests/help_desk.tests has worked examples, test/large_calendars.stet times the largest, and test/readme.sh runs the help desk above. tests/strangers.tests tries each call with the cells of generated pairs of graphs. test/scale.stet runs graphs of 100,000 values, including the chain of helpers. test/idle.stet checks that values which a call has no need of don't slow it down.
