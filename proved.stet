@@ -66,10 +66,6 @@ pub proof fn a_deadline_is_fair(calendar: Calendar, place: Zone, start: Moment, 
   claim if calendar.deadline(place, start, amount) is some(due) {
     due >= start and calendar.working_time(place, start, due) == amount
   }
-
-  if calendar.deadline(place, start, amount) is some(due) and due > start {
-    work_fits_in(due - 1us, due, calendar, place)
-  }
 }
 
 // Moving weekly hours into a calendar doesn't change when they're open.

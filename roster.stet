@@ -38,13 +38,6 @@ fn Week.new(weekly: [Hours]) -> Week {
 
   var workdays = List<Workday>()
   for i in 0..7 {
-    invariant workdays.size == i
-    invariant every j in 0..i {
-      every elapsed: Int {
-        workdays[j].covers(elapsed) == covers_weekly(weekly, j, elapsed)
-      }
-    }
-
     workdays.push(Workday.new(shifts_on(Weekday.all[i], weekly)))
   }
 
@@ -67,12 +60,7 @@ fn shifts_on(weekday: Weekday, weekly: [Hours]) -> List<Shift> {
   }
 
   var shifts = List<Shift>()
-  for done, hours in weekly {
-    invariant every elapsed: Int {
-      (any shift in shifts { shift.covers(elapsed) })
-        == covers_weekly(weekly[..done], Int(weekday), elapsed)
-    }
-
+  for hours in weekly {
     if hours.days.has(weekday) {
       shifts.push(Shift { opens: hours.opens, closes: hours.closes })
     }
@@ -176,7 +164,6 @@ pub fn Roster.new(calendar: Calendar) -> Roster {
   days = Days.new(calendar)
   var unusual_dates = List<DateNumber>()
   for date, _ in days.special {
-    invariant every unusual in unusual_dates { unusual > -date_limit }
     invariant every done, _ in days.special {
       _rest.has(done) or has_date_and_next(unusual_dates, done)
     }
@@ -189,7 +176,6 @@ pub fn Roster.new(calendar: Calendar) -> Roster {
   unusual_dates.dedup()
   var surpluses: List<Surplus> = [0]
   for i, date in unusual_dates {
-    invariant surpluses.size == i + 1
     invariant every j in 0..i {
       surpluses[j + 1] == surpluses[j] + days.surplus_on(unusual_dates[j])
     }

@@ -52,11 +52,9 @@ pub fn Workday.new(shifts: [Shift]) -> Workday {
   sorted = shifts.sorted_by(shift => start_of(shift))
   spec var unbroken_from = 0
   for done, shift in sorted {
-    invariant are_in_order(stretches)
     invariant every stretch in stretches { stretch.end <= end }
     invariant total
       == if stretches.size == 0 { 0 } else { stretches[stretches.size - 1].open_after() }
-    invariant 0 <= end <= 2 * day and unbroken_from < day
     invariant every i in done..sorted.size { unbroken_from <= start_of(sorted[i]) }
     invariant every elapsed: Int {
       if unbroken_from <= elapsed < end { any_has(stretches, elapsed) }
@@ -68,14 +66,10 @@ pub fn Workday.new(shifts: [Shift]) -> Workday {
 
     if end_of(shift) <= end { continue }
     start = max(start_of(shift), end)
-    spec before = stretches
     stretches.push(Stretch { start, end: end_of(shift), open_before: total })
     end = end_of(shift)
     total += end - start
     spec unbroken_from = start_of(shift)
-    prove every elapsed: Int {
-      any_has(stretches, elapsed) == (any_has(before, elapsed) or start <= elapsed < end)
-    }
   }
 
   Workday { stretches, end }
@@ -96,12 +90,6 @@ fn Workday.open_before(self, elapsed: Elapsed) -> Int {
   last.open_before + min(elapsed, last.end) - last.start
 }
 
-proof fn open_before_counts(workday: Workday, elapsed: Elapsed) {
-  require elapsed < day
-  claim workday.open_before(elapsed + 1)
-    == workday.open_before(elapsed) + Int(workday.covers(elapsed))
-}
-
 // `open_until` starts from zero, and gains one for each microsecond that's open.
 pub proof fn open_until_counts(workday: Workday, time_of_day: Elapsed, previous: Workday) {
   require time_of_day < day
@@ -109,6 +97,4 @@ pub proof fn open_until_counts(workday: Workday, time_of_day: Elapsed, previous:
   claim workday.open_until(time_of_day + 1, previous)
     == workday.open_until(time_of_day, previous)
       + Int(workday.covers(time_of_day) or previous.covers(time_of_day + day))
-
-  open_before_counts(workday, time_of_day)
 }

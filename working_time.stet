@@ -34,6 +34,7 @@ pub fn between(from: Moment, to: Moment, roster: Roster, place: Zone) -> Duratio
   proof time_never_runs_back(roster.calendar, place)
   var at = from, total = 0
   while at != to {
+    // Legs that go backward count as negative.
     invariant total == roster.calendar.worked(place, from, at)
     decreases (to - at).abs().micros()
 

@@ -22,8 +22,6 @@ proof fn roster_adds_each_microsecond(roster: Roster, wall: Wall) {
   date = wall.floor_div(day)
   roster_adds_each_day(roster, date)
   open_until_counts(roster.days.workday(date), wall.floor_mod(day), roster.days.workday(date - 1))
-  open_until_counts(roster.days.workday(date + 1), 0, roster.days.workday(date))
-  unfold roster.calendar.is_open_on(wall)
 }
 
 proof fn total_at_counts(roster: Roster, wall: Wall) {

@@ -77,7 +77,6 @@ proof fn lull_is_in_every_zone(
     wall = local_time.wall_clock(to - 1us, place)
     totals_never_fall(roster, state, low, wall)
     totals_never_fall(roster, state, wall + 1, high)
-    totals_never_fall(roster, state, low, high - 1)
     lull_is_in_every_zone(state, from, to - 1us, roster, place)
   }
 }
