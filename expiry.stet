@@ -42,7 +42,7 @@ pub type Derived<T> = Cell<T, Computed>
 // Holds inputs and the values derived from them, as of the time that it was last given. It never
 // reads a clock itself.
 pub unique type Graph { reader: Reader, watched: Watchlist }
-  // A watched value is either left for the next refresh, or current and as it was last reported.
+  // A watched or quiet value is left for the next refresh, or is current and as last reported.
   claim if is_intact(@reader) {
     every id, _ in @watched.reported {
       nodes_of(@reader).by_id.has(id)
@@ -63,9 +63,12 @@ pub unique type Graph { reader: Reader, watched: Watchlist }
     every id, version in old @watched.reported { @watched.reported.get(id) == some(version) }
   }
 
-  // A value is only watched if the program asks, and the next refresh is the first to report it.
-  claim every pub method except [derive, watch] {
-    every id, _ in @watched.reported { (old @watched.reported).has(id) }
+  // A value is only watched or quiet if the program asks, and the next refresh is the first to
+  // report it.
+  claim every pub method except [derive, watch, make_quiet] {
+    every id, _ in @watched.reported {
+      (old @watched.reported).has(id) and @is_quiet(id) == (old self).is_quiet(id)
+    }
   }
   claim every pub method except [refresh] {
     every id, version in @watched.reported { (old @watched.reported).has(id) or version is none }
@@ -80,7 +83,11 @@ pub unique type Graph { reader: Reader, watched: Watchlist }
 internal spec fn Graph.is_intact(self) -> Bool { is_intact(@reader) }
 
 internal spec fn Graph.node(self, id: Id) -> Node? { nodes_of(@reader).by_id.get(id) }
-internal spec fn Graph.is_watched(self, id: Id) -> Bool { @watched.reported.has(id) }
+internal spec fn Graph.is_quiet(self, id: Id) -> Bool { @watched.quiet.has(id) }
+
+internal spec fn Graph.is_watched(self, id: Id) -> Bool {
+  @watched.reported.has(id) and not @is_quiet(id)
+}
 
 internal spec fn Graph.has_made<T, Kind>(self, cell: Cell<T, Kind>) -> Bool {
   cell.origin == origin_of(@reader)
@@ -90,14 +97,14 @@ spec fn is_settled(now: Reader, watched: Watchlist, id: Id) -> Bool {
   nodes_of(now).by_id.get(id) is some(node)
     and not node.is_suspect
     and node.span.has(time_of(now))
-    and watched.timetable.spans.get(id) == node.span
+    and watched.span_of(id) == node.span
     and watched.reported.get(id) == some(some(node.version))
 }
 
 // What a refresh found.
 pub data Update {
-  // The watched values that have changed since the last refresh, or are newly watched, oldest
-  // first.
+  // The watched and quiet values that have changed since the last refresh, or are newly made or
+  // were helpers, oldest first.
   changed: Set<Id>,
 
   // No watched value changes before this, unless an input is edited. If it's none, none ever does.
@@ -148,9 +155,7 @@ pub fn Graph.derive<T: Bytes<Anywhere> + Owned>(
   take compute: fn(edit Reader) -> T,
 ) -> Derived<T> {
   claim @has_made(result) and @is_watched(result.id)
-  claim every other: Id {
-    other == result.id or @is_watched(other) == (old self).is_watched(other)
-  }
+  claim every other: Id { other == result.id or @watched.keeps(old @watched, other) }
 
   value = @helper(compute)
   @watch(value)
@@ -184,13 +189,24 @@ pub fn Graph.watch<T>(edit self, value: Derived<T>) {
   claim @is_watched(value.id)
   claim every other: Id { other == value.id or @watched.keeps(old @watched, other) }
 
-  @watched.add(own_id(@reader, value))
+  @watched.add(own_id(@reader, value), is_quiet: false)
+}
+
+// Has each later refresh keep a value up to date and report its changes, but not wake for it. Like
+// a helper, it causes wakeups only while a watched value reads it.
+pub fn Graph.make_quiet<T>(edit self, value: Derived<T>) {
+  require value.origin != origin_of(@reader) or @has(value)  // `own_id` refuses another graph's.
+  claim (old self).has_made(value)
+  claim @is_quiet(value.id)
+  claim every other: Id { other == value.id or @watched.keeps(old @watched, other) }
+
+  @watched.add(own_id(@reader, value), is_quiet: true)
 }
 
 // Turns a value into a helper, as when its label has scrolled out of sight.
 pub fn Graph.unwatch<T>(edit self, value: Derived<T>) {
   claim (old self).has_made(value)
-  claim not @is_watched(value.id)
+  claim not @is_watched(value.id) and not @is_quiet(value.id)
   claim every other: Id { other == value.id or @watched.keeps(old @watched, other) }
 
   @watched.remove(own_id(@reader, value))
@@ -200,7 +216,7 @@ pub fn Graph.unwatch<T>(edit self, value: Derived<T>) {
 // refresh, also remove the values that would read it, or edit them so that they don't.
 pub fn Graph.remove<T, Kind>(edit self, cell: Cell<T, Kind>) {
   claim (old self).has_made(cell)
-  claim @node(cell.id) is none and not @is_watched(cell.id)
+  claim @node(cell.id) is none and not @is_watched(cell.id) and not @is_quiet(cell.id)
   claim every other: Id {
     other == cell.id or @watched.reported.get(other) == (old @watched.reported).get(other)
   }
@@ -247,19 +263,22 @@ pub fn Graph.expiry<T>(edit self, value: Derived<T>) -> Moment? {
 }
 
 // Moves the graph to a time, which may be earlier than the last or the same, and brings the watched
-// values up to date. It looks only at those that have expired or that an edit may have affected.
+// and quiet values up to date. It looks only at those that have expired or that an edit may have
+// affected.
 pub fn Graph.refresh(edit self, now: Moment) -> ignorable Update {
   claim if @is_intact() { (old self).is_intact() and time_of(@reader) == now }
   claim result.stamp.origin == origin_of(@reader)
-  claim every id: Id { @is_watched(id) == (old self).is_watched(id) }
+  claim every id: Id {
+    @is_watched(id) == (old self).is_watched(id) and @is_quiet(id) == (old self).is_quiet(id)
+  }
 
-  // Each watched value is current from now until the wake time.
+  // Each watched or quiet value is current, and a watched one stays so until the wake time.
   claim if @is_intact() {
     every id, _ in @watched.reported {
       @node(id) is some(node)
         and not node.is_suspect
         and node.span.has(now)
-        and if node.span.expiry() is some(expiry) {
+        and if @is_watched(id) and node.span.expiry() is some(expiry) {
           result.wake is some(wake) and wake <= expiry
         } else {
           true
@@ -269,11 +288,12 @@ pub fn Graph.refresh(edit self, now: Moment) -> ignorable Update {
 
   // The wake time is still to come, and a watched value expires then.
   claim if @is_intact() and result.wake is some(wake) {
-    wake > now and any id, _ in @watched.reported { @node(id)?.span.expiry() == wake }
+    wake > now
+      and any id, _ in @watched.reported { @is_watched(id) and @node(id)?.span.expiry() == wake }
   }
 
-  // It reports the watched values that are new or have changed since the last refresh, and no
-  // others.
+  // It reports the watched and quiet values that are new or have changed since the last refresh,
+  // and no others.
   claim if @is_intact() {
     every id: Id {
       result.changed.has(id)
@@ -291,7 +311,7 @@ pub fn Graph.refresh(edit self, now: Moment) -> ignorable Update {
   var changed = Set<Id>()
   due = @watched.take_due(now)
   for done, id in due {
-    invariant @watched.pending.is_empty()
+    invariant @watched.pending.is_empty() and identical(@watched.quiet, old @watched.quiet)
     invariant every other: Id {
       @watched.reported.has(other) == (old @watched.reported).has(other)
     }

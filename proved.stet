@@ -13,7 +13,8 @@ pub proof fn a_kept_cell_is_the_same<T, Kind>(cell: Cell<T, Kind>) {
   claim bytes.try_decode<Cell<T, Kind>>(bytes.encode(cell)) == cell
 }
 
-// A program that had woken sooner than it was told to would have found nothing new.
+// A program that had woken sooner than it was told to would have found nothing new, except in
+// its quiet values.
 pub fn nothing_is_missed_by_sleeping(
   edit graph: Graph,
   now: Moment,
@@ -38,15 +39,11 @@ pub fn nothing_is_missed_by_sleeping(
   }
 
   prove if graph.is_intact() {
-    every id: Id { not update.changed.has(id) }
-  }
-
-  prove if graph.is_intact() and update.changed.size > 0 {
-    update.changed.has(update.changed.key_at(0))
+    every id in update.changed { graph.is_quiet(id) }
   }
 
   proof_only(
-    update.changed.is_empty() and every id: Id {
+    (every id in update.changed { graph.is_quiet(id) }) and every id: Id {
       if graph.is_watched(id) { graph.node(id)?.value == asleep.node(id)?.value }
     }
   )

@@ -1,4 +1,4 @@
-// Keeps a span for each watched value, in order of both its ends. That finds the ones which have
+// Keeps a span for each of some values, in order of both its ends. That finds the ones which have
 // expired without looking at the rest, whichever way the clock has moved.
 
 import sorted { SortedMap }
@@ -40,6 +40,13 @@ pub fn Timetable.remove(edit self, id: Id) {
   span = @spans.swap_remove(id) else return
   _ = @by_first.remove((span.first, id))
   _ = @by_last.remove((span.last, id))
+}
+
+// Moves a value's span to another timetable, if it's in this one.
+pub fn Timetable.transfer(edit self, id: Id, edit to: Timetable) {
+  span = @spans.get(id) else return
+  to.put(id, span)
+  @remove(id)
 }
 
 // Returns a value whose span doesn't have `now`, if there is one.

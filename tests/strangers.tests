@@ -34,6 +34,7 @@ type Call =
   | read_value
   | expiry
   | watch
+  | make_quiet
   | set
   | unwatch
   | remove_input
@@ -51,6 +52,7 @@ fn Call.make(self, edit graph: Graph, due: Input<Moment>, late: Derived<Bool>) {
     :read_value => _ = graph.get(graph.helper(echo(_, late)))
     :expiry => _ = graph.expiry(late)
     :watch => graph.watch(late)
+    :make_quiet => graph.make_quiet(late)
     :set => graph.set(due, midnight + 9h)
     :unwatch => graph.unwatch(late)
     :remove_input => graph.remove(due)
