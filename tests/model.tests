@@ -243,8 +243,9 @@ type Pair {
   model: Model = Model {},
   time: Int = 0,
 
-  // Each watched value, with what a program that follows the updates would be showing for it.
+  // Each watched or quiet value, with what a program that follows the updates would be showing.
   shown: Map<Int, Int?> = Map(),
+  watched: Set<Int> = Set(),
 
   // The values that some edit since the last refresh has made differ from what's shown.
   disturbed: Set<Int> = Set(),
@@ -266,7 +267,7 @@ fn Pair.add_value(edit self, edit rng: random.Rng) {
   position = @cells.values.size
   term = random_term(edit rng, @model.inputs.keys(), @model.terms.keys(), rng.below(3))
   is_watched = rng.below(3) == 0
-  if is_watched { @shown[position] = none }
+  if is_watched { @show(position, is_watched) }
   formula = compute(_, term, @cells)
   @cells.values.push(if is_watched { @graph.derive(formula) } else { @graph.helper(formula) })
   @model.terms[position] = term
@@ -283,7 +284,7 @@ fn Pair.remove_any(edit self, edit rng: random.Rng) {
     position = rng.below(@cells.values.size)
     @graph.remove(@cells.values[position])
     _ = @model.terms.swap_remove(position)
-    _ = @shown.swap_remove(position)
+    @hide(position)
     if @model.terms.size < value_count { @add_value(edit rng) }
   }
 
@@ -294,14 +295,24 @@ fn Pair.remove_any(edit self, edit rng: random.Rng) {
 fn Pair.set(edit self, position: Int, number: Int) {
   @graph.set(@cells.inputs[position], number)
   @model.inputs[position] = number
-  for watched, shown in @shown {
-    if shown != @model.value(watched, @time) { @disturbed.add(watched) }
+  for other, shown in @shown {
+    if shown != @model.value(other, @time) { @disturbed.add(other) }
   }
+}
+
+fn Pair.show(edit self, position: Int, is_watched: Bool) {
+  if not @shown.has(position) { @shown[position] = none }
+  if is_watched { @watched.add(position) } else { _ = @watched.swap_remove(position) }
+}
+
+fn Pair.hide(edit self, position: Int) {
+  _ = @shown.swap_remove(position)
+  _ = @watched.swap_remove(position)
 }
 
 fn Pair.unwatch(edit self, position: Int) {
   @graph.unwatch(@cells.values[position])
-  _ = @shown.swap_remove(position)
+  @hide(position)
 }
 
 fn Pair.refresh(edit self, time: Int) {
@@ -326,23 +337,24 @@ fn Pair.refresh(edit self, time: Int) {
     }
 
     @shown[position] = fresh
+    if not @watched.has(position) { continue }
     for later in times_from(time) {
       if update.wake is some(wake) and at(later) >= wake { break }
       expect @model.value(position, later) == fresh
     }
   }
 
-  expect update.wake == @shown.keys().filter_map(position => @model.expiry(position, time)).min()
+  expect update.wake == @watched.keys().filter_map(position => @model.expiry(position, time)).min()
   @disturbed.clear()
 }
 
-fn Pair.take_step(edit self, edit rng: random.Rng) {
+fn Pair.take_step(edit self, edit rng: random.Rng, makes_quiet: Bool) {
   number = rng.below(2 * reach + 1) - reach
   input = @model.inputs.key_at(rng.below(@model.inputs.size))
   position = @model.terms.key_at(rng.below(@model.terms.size))
   cell = @cells.values[position]
   fresh = @model.value(position, @time)
-  match rng.below(26) {
+  match rng.below(if makes_quiet { 31 } else { 26 }) {
     0..=3 => @refresh(number)
     4..=7 => @refresh((@time + rng.below(3) - 1).clamp(-reach, reach))
     8..=11 => @set(input, number)
@@ -350,18 +362,31 @@ fn Pair.take_step(edit self, edit rng: random.Rng) {
     16..=17 => if fresh is not none { expect @graph.expiry(cell) == @model.expiry(position, @time) }
     18..=21 => {
       @graph.watch(cell)
-      if not @shown.has(position) { @shown[position] = none }
+      @show(position, is_watched: true)
     }
     22..=24 => @unwatch(position)
-    else => @remove_any(edit rng)
+    25 => @remove_any(edit rng)
+    else => {
+      @graph.make_quiet(cell)
+      @show(position, is_watched: false)
+    }
+  }
+}
+
+fn compare_graphs(seed: u64, makes_quiet: Bool) {
+  var rng = random.new(seed)
+  for _ in 0..10 {
+    var pair = Pair.new(edit rng)
+    for _ in 0..150 { pair.take_step(edit rng, makes_quiet) }
   }
 }
 
 test "a graph agrees with computing everything afresh" (seed: u64) {
   set_time_limit(120s)
-  var rng = random.new(seed)
-  for _ in 0..10 {
-    var pair = Pair.new(edit rng)
-    for _ in 0..150 { pair.take_step(edit rng) }
-  }
+  compare_graphs(seed, makes_quiet: false)
+}
+
+test "a graph with quiet values agrees with computing everything afresh" (seed: u64) {
+  set_time_limit(120s)
+  compare_graphs(seed, makes_quiet: true)
 }
