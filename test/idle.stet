@@ -4,11 +4,12 @@
 import expiry { Derived, Graph, Input, Reader }
 
 const start: Moment = Moment.epoch()
-const crowd = 50_000
+const crowd = 100_000
 const calls_in_round = 40
 
-// Why the crowd needs no work. All but the `distant` values read the same cells as the one label.
-type Idle = never_read | unwatched | removed | not_refreshed | distant
+// Why the crowd needs no work. The `distant` and `quiet` values expire much later, and the others
+// read the same cells as the one label.
+type Idle = never_read | unwatched | removed | not_refreshed | distant | quiet
 type Call = tick | tick_back | edit_input | come_and_go
 
 // allow(may-not-terminate): Each value here reads only older ones.
@@ -30,6 +31,8 @@ fn Board.new(idle: Idle, count: Int) -> Board {
   for other in others {
     if idle is :distant {
       _ = graph.derive(has_ended)
+    } else if idle is :quiet {
+      graph.make_quiet(graph.helper(has_ended))
     } else if idle is not :never_read {
       graph.watch(other)
     }

@@ -50,6 +50,36 @@ fn run_labels() {
   })
 }
 
+// The same labels have no wakeups of their own, until they're watched.
+fn run_quiet_labels() {
+  var graph = Graph.new(start), labels = List<Derived<Text>>()
+  noun = graph.input("minutes")
+  timed("make and compute {count} quiet labels", () => {
+    for i in 0..count { labels.push(graph.helper(age(_, start - i * 1us, noun))) }
+    for label in labels { graph.make_quiet(label) }
+    update = graph.refresh(start)
+    check(update.changed.size == count and update.wake is none)
+  })
+
+  timed("refresh as each expires", () => {
+    for i, label in reverse labels {
+      update = graph.refresh(start + 1m - i * 1us)
+      check(update.changed.size == 1 and update.has_changed(label) and update.wake is none)
+    }
+  })
+
+  timed("move the clock back", () => check(graph.refresh(start).changed.size == count))
+  timed("watch them, and make them quiet again", () => {
+    for label in labels { graph.watch(label) }
+    watched = graph.refresh(start)
+    check(watched.changed.is_empty() and watched.wake == start + 1m - (count - 1) * 1us)
+
+    for label in labels { graph.make_quiet(label) }
+    quiet = graph.refresh(start)
+    check(quiet.changed.is_empty() and quiet.wake is none)
+  })
+}
+
 fn seconds(edit now: Reader) -> Int { now.since(start, 1s) }
 fn plus_one(edit now: Reader, before: Derived<Int>) -> Int { now.get(before) + 1 }
 
@@ -83,6 +113,7 @@ fn run_total() {
 
 fn main() {
   run_labels()
+  run_quiet_labels()
   run_chain(count, is_watched: true)
   run_chain(count, is_watched: false)
   run_total()
