@@ -3,7 +3,7 @@
 import bytes
 import time { Date }
 import zone { Zone }
-import ./expiry { Calendar, Cell, Graph, Hours, Id, Input, Reader, Rounding, Window }
+import ./expiry { Calendar, Cell, Derived, Graph, Hours, Id, Input, Reader, Rounding, Window }
 import ./local_time { is_in_calendar, is_open_at }
 import ./reader { time_of, would_keep }
 import ./working_time { work_fits_in }
@@ -47,6 +47,55 @@ pub fn nothing_is_missed_by_sleeping(
       if graph.is_watched(id) { graph.node(id)?.value == asleep.node(id)?.value }
     }
   )
+}
+
+// A program that redraws only what it's told to never shows an old quiet value, whichever of the
+// two times is the earlier.
+pub fn no_quiet_change_is_missed(
+  edit graph: Graph,
+  first: Moment,
+  next: Moment,
+) -> ProofOnly<Bool> {
+  claim if graph.is_intact() { result }
+
+  graph.refresh(first)
+  spec drawn = graph
+  update = graph.refresh(next)
+  proof_only(
+    every id: Id {
+      if drawn.is_quiet(id) {
+        graph.node(id) is some(node)
+          and node.is_current(next)
+          and (update.changed.has(id) or node.value == drawn.node(id)?.value)
+      }
+    }
+  )
+}
+
+// A program that watches nothing is never woken, however many quiet values it has.
+pub fn quiet_values_never_wake(edit graph: Graph, now: Moment) -> ProofOnly<Bool> {
+  claim if graph.is_intact() { result }
+
+  spec watches_nothing = every id: Id { not graph.is_watched(id) }
+  update = graph.refresh(now)
+  proof_only(update.wake is none or not watches_nothing)
+}
+
+// Going from watched to quiet, or back, gives a program nothing to redraw, unlike coming from a
+// helper.
+pub fn switching_is_no_change(
+  edit graph: Graph,
+  value: Derived<Int>,
+  to_quiet: Bool,
+  now: Moment,
+) -> ProofOnly<Bool> {
+  claim if graph.is_intact() { result }
+
+  graph.refresh(now)
+  spec was_helper = not graph.is_watched(value.id) and not graph.is_quiet(value.id)
+  if to_quiet { graph.make_quiet(value) } else { graph.watch(value) }
+  update = graph.refresh(now)
+  proof_only(every id: Id { update.changed.has(id) == (id == value.id and was_helper) })
 }
 
 // However its hours overlap and the clocks change, nobody is charged for more time than has passed.
