@@ -112,24 +112,58 @@ Tue 09:01  open, 389 working minutes left
 | `Graph.new(now)`, `Graph.new(now, number)` | Makes an empty graph. It never reads a clock itself. The number, which is 0 if it's left out, tells it from others that are made at the same time. |
 | `input(value)`, `set(input, value)` | Adds or edits a value of your own. |
 | `derive(f(_, …))` | Adds a derived value, and watches it. |
-| `helper(f(_, …))` | Adds one that isn't watched. It's computed when it's read, and causes wakeups only while a watched value reads it. |
-| `watch(value)`, `unwatch(value)` | Turns one kind into the other. |
-| `refresh(now)` | Moves to any time, earlier or later. Returns the ids of the watched values that `changed`, and when to `wake`, which is none for never. |
+| `helper(f(_, …))` | Adds one that's neither watched nor quiet. It's computed when it's read, and causes wakeups only while a watched value reads it. |
+| `watch(value)`, `make_quiet(value)`, `unwatch(value)` | Makes any derived value watched, [quiet](#quiet-values) or a helper. |
+| `refresh(now)` | Moves to any time, earlier or later. Returns the ids of the watched and quiet values that `changed`, and when to `wake`, which is none for never. |
 | `get(cell)` | Returns any value, as of the time that was last given. |
 | `expiry(value)` | Returns the next moment at which one derived value could change. |
 | `remove(cell)`, `has(cell)` | Frees a cell, or says whether it's in this graph. |
 
-- **A value that's only wanted, or only safe, inside a branch has to be a helper.** A watched value wakes the program and is run at a refresh in its own right, whoever reads it. So one made by `derive` causes wakeups while its branch isn't taken, and panics there if it divides by zero.
-- **Refresh before you sleep.** A wake time covers the graph as it was at that refresh, so refresh again after you edit, add or watch something. Do so too if the system's clock is set back while you sleep. A refresh gives only the next moment, and not how far back the clock may go, so what you show can be wrong until then.
+- **A value that's only wanted, or only safe, inside a branch has to be a helper.** A watched value wakes the program and is run at a refresh in its own right, whoever reads it. So one made by `derive` causes wakeups while its branch isn't taken, and panics there if it divides by zero. A quiet one is run at a refresh too, so it would also panic.
+- **Refresh before you sleep.** A wake time covers the graph as it was at that refresh, so refresh again after you edit, add or watch something, or make it quiet. Do so too if the system's clock is set back while you sleep. A refresh gives only the next moment, and not how far back the clock may go, so what you show can be wrong until then.
 - **A value's type has to be `Bytes`:** numbers, Text, Moments, optionals, lists, Maps, and your own types once they say `T is Bytes`. Values are kept encoded, so each `get` decodes a copy. A type doesn't compile if it has a `skip` field, contains itself or is an optional of an optional, and a Zone can't be an input. If you write how a type is encoded, as with a StandIn, it has to read back as it was, and nothing checks that. Stet takes such types for saved ones, and may ask you to record them before a release.
 - **Cells are values too,** so an `Input<List<Derived<Bool>>>` can feed a count of tasks that come and go.
-- **A cell from another graph is refused.** Given such a *stranger*, `get`, `set`, `watch`, `unwatch`, `expiry`, `remove` and a computation's `get` panic, even if it's been removed from its own graph. `has` and `has_changed` are false, and it never equals one of this graph's cells. You can keep one inside a value, where it stays a stranger. A bare `id` is only unique within its graph.
+- **A cell from another graph is refused.** Given such a *stranger*, `get`, `set`, `watch`, `make_quiet`, `unwatch`, `expiry`, `remove` and a computation's `get` panic, even if it's been removed from its own graph. `has` and `has_changed` are false, and it never equals one of this graph's cells. You can keep one inside a value, where it stays a stranger. A bare `id` is only unique within its graph.
 - **Number graphs that may be made at the same time,** such as one for each user. Two graphs are told apart only if they were made with different times, by as little as a microsecond, or different numbers. Refreshing doesn't change that. If both are the same, a mix-up usually isn't caught, and reads, edits or removes another cell.
 - **A Graph can't be copied,** so it can't go in state that's copied to undo a panic, such as term_ui's or shared_state's.
 - **Reading a removed cell panics,** and so does a value that depends on itself.
 
+## Quiet values
+A quiet value is for a label that can wait until you're awake anyway. Each refresh brings it up to date, and lists it among the watched values if it has changed, but the wake time ignores it. `expiry` still gives its own. A helper that's made quiet is reported by the next refresh, and going from watched to quiet, or back, isn't itself a change.
+
+**To have many labels share one wakeup each minute,** make them all quiet, and watch one value that changes each minute. No label is then more than a minute behind. These 200 ages would otherwise wake the program 200 times a minute:
+
+```stet
+import local/expiry { Graph, Reader }
+
+fn minutes_since(edit now: Reader, start: Moment) -> Int { now.since(start, 1m) }
+
+fn main() {
+  start = Moment.epoch()
+  var now = start, graph = Graph.new(now)
+  ages = List.filled_by(200, i => graph.helper(minutes_since(_, start - i * 100ms)))
+  for age in ages { graph.make_quiet(age) }
+  _ = graph.derive(minutes_since(_, start))  // This alone sets the wake time.
+
+  for _ in 0..3 {
+    update = graph.refresh(now)
+    Console.print("{now}  redraw {ages.count(age => update.has_changed(age))} labels")
+    now = update.wake else return  // A real program would sleep until then.
+  }
+}
+```
+
+```text
+1970-01-01T00:00:00.000Z  redraw 200 labels
+1970-01-01T00:01:00.000Z  redraw 200 labels
+1970-01-01T00:02:00.000Z  redraw 200 labels
+```
+
+- **For ages in working minutes, watch `working_since` instead,** so that you sleep while the calendar is closed. Watch `is_working` too, so that the labels are brought up to date as it closes.
+- **A watched value that reads a quiet one still wakes you when that expires,** as it does for a helper, since it could change then. So have an overdue flag ask `has_reached`, and not read the age.
+
 ## Speed
-A refresh looks only at the values that have expired or that an edit reaches, and at what those read. A helper that nobody reads any more is visited once, and then costs no time. With 100,000 labels, a wakeup that changes one takes about 1 µs, computing them all takes 100 ms, and they use about 60 MB. Each value keeps its own copy of its function's arguments, so share a large one, such as a Zone, with `Frozen.of`. Helpers that read each other nest like function calls, and so do watched values if you `get` one before a refresh. A chain of 100,000 small computations fits in a native program's stack, and a much longer one panics.
+A refresh looks only at the values that have expired or that an edit reaches, and at what those read. A helper that nobody reads any more is visited once, and then costs no time. Quiet values cost what watched ones do, so 100,000 that haven't expired don't slow a refresh. With 100,000 labels, a wakeup that changes one takes about 1 µs, computing them all takes 100 ms, and they use about 60 MB. Each value keeps its own copy of its function's arguments, so share a large one, such as a Zone, with `Frozen.of`. Helpers that read each other nest like function calls, and so do watched or quiet values if you `get` one before a refresh. A chain of 100,000 small computations fits in a native program's stack, and a much longer one panics.
 
 Each question about a calendar reads all of it, and then takes a step for each change of the clocks that it has to cross. With 1,000 special dates, one that covers the years 0 to 9999 takes under 100 ms. With 100, computing 1,000 timers that began a year ago takes about 40 ms. A zone from a TZ string that has daylight saving time all year is an exception: lib/zone takes milliseconds to find that its clocks never change, so there those timers take seconds. lib/tzdata has no such zone.
 
@@ -154,14 +188,15 @@ These are about calls that return. A value's *limits* are the first and last mom
 - Once one of a value's own readings has expired, checking whether its result can be reused computes none of the values that it read.
 
 **Refreshing** (expiry.stet and proved.stet)
-- After a refresh, every watched value is good from the supplied time until the wake time. A second refresh at any moment between them, with no edit, changes no watched value and reports none.
-- The wake time is later than the supplied time, and is exactly the earliest expiry of a watched value.
-- A refresh reports each watched value that's newly watched or whose result has changed since the last refresh, even if it changed back, and no others.
-- Only `derive` and `watch` make a value watched, and only that one value.
+- After a refresh, every watched value is good from the supplied time until the wake time. A second refresh at any moment between them, with no edit, changes no watched value and reports only quiet ones.
+- After a refresh, every quiet value is good for the supplied time. If its result differs from the one at the refresh before, it's reported, whichever way the clock has moved.
+- The wake time is later than the supplied time, and is exactly the earliest expiry of a watched value. With nothing watched there's none, however many values are quiet.
+- A refresh reports each watched or quiet value that's new, that has been a helper since the last refresh or whose result has changed since then, even if it changed back, and no others. So going from watched to quiet, or back, neither adds a report nor loses one.
+- Only `derive` and `watch` make a value watched, only `make_quiet` makes one quiet, and each does so to only that one value.
 
 **Cells from other graphs** (expiry.stet, reader.stet and proved.stet)
 - A graph gives each cell the time and the number that it was made with, and no call changes those. A cell that's encoded decodes as the same cell.
-- No call of `get`, `set`, `watch`, `unwatch`, `expiry`, `remove` or a computation's `get` returns for a stranger. That's because each checks on every call.
+- No call of `get`, `set`, `watch`, `make_quiet`, `unwatch`, `expiry`, `remove` or a computation's `get` returns for a stranger. That's because each checks on every call.
 - `has` is true of exactly the graph's own cells that haven't been removed. For a refresh's Update, `has_changed` is true of exactly the graph's own cells that it lists.
 
 ### Where the proofs stop
@@ -173,7 +208,7 @@ No claim shows that a computation has no other way to read the time or a value. 
 Each of these panics if it's false:
 - A unit or a period is positive, and a deadline's amount isn't negative.
 - A cell isn't a stranger.
-- A cell that's read, set or watched hasn't been removed, and no value depends on itself.
+- A cell that's read, set, watched or made quiet hasn't been removed, and no value depends on itself.
 - A cell that's set is an input. `set`'s signature also rules out a derived value of the same graph.
 - When an update ends, no value that it read has changed since. The proofs in nodes.stet use this check, so that they needn't suppose anything of a computation.
 
@@ -184,4 +219,4 @@ Each of these panics if it's false:
 - That a stranger's panic says why, and that a graph never refuses a cell of its own.
 - That a correct program never panics or hangs, the order of the changed values, and the speed.
 
-tests/model.tests runs generated graphs beside a model that computes everything afresh, and compares each value, reported change and wake time. Those graphs use every kind of reading, move the clock both ways, add and remove cells, and have branches that panic if they're run. `is_open` and `today` are also compared with lib/zone's wall clock around clock changes, and so is every question about generated calendars, in working_time.tests. tests/help_desk.tests has worked examples, test/large_calendars.stet times the largest, and test/readme.sh runs the help desk above. tests/strangers.tests tries each call with the cells of generated pairs of graphs. test/scale.stet runs graphs of 100,000 values, including the chain of helpers. test/idle.stet checks that values which a call has no need of don't slow it down.
+tests/model.tests runs generated graphs beside a model that computes everything afresh, and compares each value, reported change and wake time. Those graphs use every kind of reading, move the clock both ways, add and remove cells, switch values among watched, quiet and helper, and have branches that panic if they're run. `is_open` and `today` are also compared with lib/zone's wall clock around clock changes, and so is every question about generated calendars, in working_time.tests. tests/help_desk.tests and tests/quiet.tests have worked examples, test/large_calendars.stet times the largest calendars, and test/readme.sh runs the help desk and the quiet labels above. tests/strangers.tests tries each call with the cells of generated pairs of graphs. test/scale.stet runs graphs of 100,000 values, including the chain of helpers. test/idle.stet checks that values which a call has no need of don't slow it down.

@@ -1,5 +1,6 @@
 #!/bin/sh
-# Runs README.md's help desk as a user would, and checks that it prints what's shown there.
+# Runs README.md's help desk and quiet labels as a user would, and checks that each prints what's
+# shown there.
 set -e
 
 package=$PWD
@@ -7,16 +8,18 @@ project=$(mktemp -d)
 trap 'rm -rf "$project"' EXIT
 cd "$project"
 
-# Prints the first block of a language under the heading Calendars.
+# Takes a language and a heading, and prints the first block of that language under it.
 block() {
-  sed -n '/^## Calendars$/,$p' "$package/README.md" | sed -n "/^\`\`\`$1\$/,/^\`\`\`\$/p" |
+  sed -n "/^## $2\$/,\$p" "$package/README.md" | sed -n "/^\`\`\`$1\$/,/^\`\`\`\$/p" |
     sed '1d; /^```$/,$d'
 }
 
 stet new . tool empty
 stet add "$package" local/expiry
-block stet >src/main.stet
-block text >shown
-stet run src/main.stet >printed
-test -s shown
-diff shown printed
+for heading in 'Calendars' 'Quiet values'; do
+  block stet "$heading" >src/main.stet
+  block text "$heading" >shown
+  stet run src/main.stet >printed
+  test -s shown
+  diff shown printed
+done
