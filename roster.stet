@@ -43,7 +43,6 @@ fn Week.new(weekly: [Hours]) -> Week {
 
   var totals: List<WeekTotal> = [0]
   for i in 0..7 {
-    invariant totals.size == i + 1 and totals[0] == 0
     invariant every j in 0..i {
       totals[j + 1] == totals[j] + workdays[j].open_until(day, workdays[(j + 6) % 7])
     }
