@@ -168,39 +168,46 @@ A refresh looks only at the values that have expired or that an edit reaches, an
 Each question about a calendar reads all of it, and then takes a step for each change of the clocks that it has to cross. With 1,000 special dates, one that covers the years 0 to 9999 takes under 100 ms. With 100, computing 1,000 timers that began a year ago takes about 40 ms. A zone from a TZ string that has daylight saving time all year is an exception: lib/zone takes milliseconds to find that its clocks never change, so there those timers take seconds. lib/tzdata has no such zone.
 
 ## What's proved
-These are about calls that return. A value's *limits* are the first and last moments for which its result is kept.
+These are about calls that return. A *reading* is one question that a computation asks about the time. The *limits* of a reading or a value are the first and last moments for which it's kept, and it *expires* when the time goes outside them.
 
 **Readings of the clock** (reader.stet, proved.stet, and a file for each kind)
-- The comparisons, `since`, `until`, `is_in` and `is_open` give the right answer, and limit the computation to times at which that answer is still right, before now as well as after. So does `today`, in the years 0 to 9999. `is_open` and `today` take lib/zone's word for a zone's offsets and dates.
-- No method of the Reader gives a stale answer: asking again gives the same one, at any time within the limits that it recorded, while the values that it recorded reading are the same. `today` is covered in those same years, and `get` for an Int input, which runs the same code as any other cell.
-- The expiry that's worked out for a comparison, `since`, `until` or `is_in` isn't early: the answer really does change then.
+- The comparisons, `since`, `until`, `is_in` and `is_open` give the right answer, and it's only kept for times at which it's still right, before now as well as after. The same goes for `today`, in the years 0 to 9999. `is_open` and `today` take lib/zone's word for a zone's offsets and dates.
+- No method of the Reader gives a stale answer: for as long as the graph would keep one, asking again would give the same. For `today` that's proved in those same years. For `get` it's proved of an Int input, which runs the same code as any other cell.
 
 **Calendars** (calendars.stet says what's meant, and working_time.stet, reader.stet and proved.stet have the claims)
 - `is_working` and `next_change` follow the rules for weekly hours and special dates above. `working_time` gives just what counting each open microsecond would, and `working_since` and `working_until` round that count. `deadline` gives the earliest moment with enough, and none only if there's no such Moment. That holds for every calendar, zone and Moment, taking lib/zone's word for the offsets.
-- Each of the four questions limits the computation to times at which its answer is still right. The limits that are worked out for it are exact, before now as well as after: the answer is different a microsecond beyond either.
+- The answer to each of the four questions is only kept for times at which it's still right, before now as well as after.
 - From one moment to a later one, the working time is never negative, or more than the time that passed. From a start to its deadline, it's exactly the amount that was given.
 - A calendar with no special dates is open exactly when `is_open` says that its weekly hours are.
+
+**When a reading expires** (a file for each kind of reading)
+- A comparison, `since`, `until`, `is_in` and each question about a calendar work out the exact moment at which their answer next changes. A question about a calendar also works out exactly how far back it holds.
+- That the Reader then records just those limits is only tested. So it isn't proved that you're never woken early.
 
 **Carrying limits and edits from one value to the next** (nodes.stet and reader.stet)
 - A result is only reused while the time is within the limits of its own readings, and every value that it read is still there, unchanged and good for that time. That holds however indirect the reads are, and after any edits, removals and moves of the clock. `get` returns such a result, or a new one.
 - A value expires only when its last run's readings do, or a value that this run read. So a branch that only an earlier run took can't wake the program.
 - A computation runs only if it never has, if one of its readings has expired, or if a value that it read has changed or been removed.
-- Once one of a value's own readings has expired, checking whether its result can be reused computes none of the values that it read.
+- When one of a value's own readings has expired, deciding to run it again computes nothing that it read last time, which may be in a branch that's no longer taken.
 
 **Refreshing** (expiry.stet and proved.stet)
-- After a refresh, every watched value is good from the supplied time until the wake time. A second refresh at any moment between them, with no edit, changes no watched value and reports only quiet ones.
+- After a refresh, every watched value is good from the supplied time until the wake time. With no edit, a second refresh at any moment from that time until just before the wake time changes no watched value, and reports only quiet ones.
 - After a refresh, every quiet value is good for the supplied time. If its result differs from the one at the refresh before, it's reported, whichever way the clock has moved.
 - The wake time is later than the supplied time, and is exactly the earliest expiry of a watched value. With nothing watched there's none, however many values are quiet.
-- A refresh reports each watched or quiet value that's new, that has been a helper since the last refresh or whose result has changed since then, even if it changed back, and no others. So going from watched to quiet, or back, neither adds a report nor loses one.
+- A refresh reports a watched or quiet value exactly if, since the last refresh, it was made, was a helper or was computed with a different result. So a change that's undone before the value is next computed isn't reported, as when a quiet sign opens and closes while you sleep.
+- Going from watched to quiet, or back, neither adds a report nor loses one.
 - Only `derive` and `watch` make a value watched, only `make_quiet` makes one quiet, and each does so to only that one value.
 
 **Cells from other graphs** (expiry.stet, reader.stet and proved.stet)
+
+These tell graphs apart only by the time and the number that they were made with. If two share both, each takes the other's cells for its own.
 - A graph gives each cell the time and the number that it was made with, and no call changes those. A cell that's encoded decodes as the same cell.
 - No call of `get`, `set`, `watch`, `make_quiet`, `unwatch`, `expiry`, `remove` or a computation's `get` returns for a stranger. That's because each checks on every call.
-- `has` is true of exactly the graph's own cells that haven't been removed. For a refresh's Update, `has_changed` is true of exactly the graph's own cells that it lists.
+- `has` is true of exactly the graph's own cells that it still holds, and `remove` frees the cell that it's given. That it frees no other is only tested.
+- For a refresh's Update, `has_changed` is true of exactly the graph's own cells that it lists.
 
 ### Where the proofs stop
-A computation is your code, so the proofs know nothing about it. Those on carrying limits and on refreshing, and that a graph keeps its time and number, suppose that it only calls its Reader's methods (`is_intact` in reader.stet), and each method, and any series of them, is proved to keep to what's supposed. That a reused result equals a fresh one also takes a computation to give the same result for the same answers, and a value to decode as what was encoded.
+A computation is your code, so the proofs can't see into it. Those on carrying limits, on refreshing and on a graph's time and number suppose that it does nothing to its Reader but call its methods (`is_intact` in reader.stet). Any series of those calls is proved to keep what those proofs rely on. For a reused result to equal a fresh one, two more things have to be true: a computation gives the same result for the same answers, and a value decodes as what was encoded.
 
 No claim shows that a computation has no other way to read the time or a value. The compiler sees to that, and test/misuse.sh checks that it refuses a computation which uses the Clock, reads one of the Reader's fields, copies the Reader or calls a plain function of reader.stet. test/methods.sh fails if the Reader has a public method that the proof about stale answers doesn't call, or any public field or trait. test/additions.sh adds methods to a copy of the package, and checks that they're caught.
 
@@ -215,7 +222,7 @@ Each of these panics if it's false:
 ## What's only tested
 - The whole promise, that every read equals a fresh computation at the supplied time. That includes running the right function for each value, and keeping its arguments.
 - That a branch which isn't taken is never run, beyond the one check above.
-- That the Reader records no more than a computation asked, so that nothing brings an expiry forward, and how soon `is_open` and `today` expire.
+- How soon `is_open` and `today` expire.
 - That a stranger's panic says why, and that a graph never refuses a cell of its own.
 - That a correct program never panics or hangs, the order of the changed values, and the speed.
 
