@@ -14,8 +14,10 @@ None.
 8. A graph never refuses a cell of its own as a stranger, wherever the cell was kept and however the clock has moved.
 9. No method of the Reader gives an answer that can go stale unnoticed.
 10. An answer about a calendar expires at exactly the moment when it changes, never sooner and never later.
-11. When a quiet value changes, the next refresh tells me, even if the clock has moved backward.
+11. If a quiet value differs from what it was at the refresh before, a refresh tells me, even if the clock has moved backward. It needn't if the value changed and changed back.
 12. A quiet value never wakes me in its own right. A watched value that reads it still wakes me when it expires, as rule 1 needs.
+13. A chain that's within README.md's limit for my host never overflows the stack, in whatever order its values were made.
+14. Any of the package's types that I use to ask about the time can be kept as a value, alone, in a list or as an optional, and reads back as I gave it.
 
 ## Other rules
 - A wakeup comes when an answer from the clock expires, even if the value that's computed from it turns out the same.
@@ -32,3 +34,4 @@ None.
 - `today` stops at the ends of the years 0 to 9999.
 - A special date's times keep the rules for hours above. Any that run into the next day do so even if that's a holiday.
 - A calendar's answer is also kept for exactly as far back as it holds, so setting the clock back within that computes nothing again.
+- What a program has saved of the package's types, with any earlier version, still reads back.
