@@ -12,9 +12,13 @@ import ./working_time
 // next day.
 pub data Shift { opens: TimeOfDay, closes: TimeOfDay }
 
+Shift is Bytes
+
 // Its shifts replace the weekly hours that open on that date, so with none it's a holiday. Hours
 // that opened the evening before still run to their end.
 pub data SpecialDate { date: Date, shifts: List<Shift> }
+
+SpecialDate is Bytes
 
 // Special dates may be in any order. If one is given twice, the later entry counts.
 pub data Calendar { weekly: List<Hours>, special_dates: List<SpecialDate> = [] }

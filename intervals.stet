@@ -1,10 +1,13 @@
 // Measures the time since or until a moment in whole units. Each span has exactly the times that
 // give the same count.
 
+import bytes { Bytes }
 import ./span { Reading, Span }
 
 // Down is toward the lower number, even below zero, and nearest takes a half up.
 pub type Rounding = down | up | nearest
+
+Rounding is Bytes
 
 // Whether `length` is `count` units when it's rounded. Both lengths are in microseconds.
 pub spec fn rounds_to(length: Int, unit: Int, rounding: Rounding, count: Int) -> Bool {

@@ -15,6 +15,8 @@ const first_monday: Moment = Moment.epoch() + 4 * day
 
 pub type Weekday = monday | tuesday | wednesday | thursday | friday | saturday | sunday
 
+Weekday is Bytes
+
 pub const weekdays: List<Weekday> = [:monday, :tuesday, :wednesday, :thursday, :friday]
 
 // Open on each of `days`, from `opens` until just before `closes`. If `closes` isn't later than
