@@ -1,9 +1,12 @@
 // Promises that take more than one call to state.
 
-import bytes
+import bytes { Anywhere, Bytes }
 import time { Date }
 import zone { Zone }
-import ./expiry { Calendar, Cell, Derived, Graph, Hours, Id, Input, Reader, Rounding, Window }
+import ./expiry {
+  Calendar, Cell, Derived, Graph, Hours, Id, Input, Reader, Rounding, Shift, SpecialDate, Weekday,
+  Window,
+}
 import ./local_time { is_in_calendar, is_open_at }
 import ./reader { time_of, would_keep }
 import ./working_time { work_fits_in }
@@ -11,6 +14,28 @@ import ./working_time { work_fits_in }
 // A cell that's kept as a value comes back as the same cell, of the same graph.
 pub proof fn a_kept_cell_is_the_same<T, Kind>(cell: Cell<T, Kind>) {
   claim bytes.try_decode<Cell<T, Kind>>(bytes.encode(cell)) == cell
+}
+
+// So does each type that's used to ask about the time.
+pub proof fn a_kept_argument_is_the_same(
+  rounding: Forms<Rounding>,
+  window: Forms<Window>,
+  weekday: Forms<Weekday>,
+  hours: Forms<Hours>,
+  shift: Forms<Shift>,
+  special_date: Forms<SpecialDate>,
+  calendar: Forms<Calendar>,
+) {
+  claim reads_back(rounding) and reads_back(window) and reads_back(weekday) and reads_back(hours)
+  claim reads_back(shift) and reads_back(special_date) and reads_back(calendar)
+}
+
+pub data Forms<T> { alone: T, list: List<T>, optional: T? }
+
+spec fn reads_back<T: Bytes<Anywhere> + Owned + Equal>(forms: Forms<T>) -> Bool {
+  bytes.try_decode<T>(bytes.encode(forms.alone)) == some(forms.alone)
+    and bytes.try_decode<List<T>>(bytes.encode(forms.list)) == some(forms.list)
+    and bytes.try_decode<T?>(bytes.encode(forms.optional)) == some(forms.optional)
 }
 
 // A program that had woken sooner than it was told to would have found nothing new, except in
