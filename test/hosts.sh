@@ -1,5 +1,19 @@
 #!/bin/sh
-# Runs the tests of chains as JavaScript and as Wasm.
+# Runs the tests of chains as JavaScript and as Wasm, and checks each of README.md's safe lengths on
+# its host.
 set -e
 stet test tests/chains.tests --js
 stet test tests/chains.tests --wasm
+
+# Takes a host's name in README.md's table, and a command that runs tests/nesting.stet there.
+check() {
+  host=$1
+  shift
+  length=$(sed -n "s/^| $host | \([0-9,]*\) |\$/\1/p" README.md | tr -d ,)
+  [ -n "$length" ] || { echo "README.md gives no safe length for $host."; exit 1; }
+  "$@" "$length" || { echo "$host: a chain of $length isn't safe."; exit 1; }
+}
+
+check JavaScript stet run tests/nesting.stet --js --
+check Wasm stet run tests/nesting.stet --wasm --
+check Native stet run tests/nesting.stet --
