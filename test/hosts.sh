@@ -11,9 +11,20 @@ check() {
   shift
   length=$(sed -n "s/^| $host | \([0-9,]*\) |\$/\1/p" README.md | tr -d ,)
   [ -n "$length" ] || { echo "README.md gives no safe length for $host."; exit 1; }
-  "$@" "$length" || { echo "$host: a chain of $length isn't safe."; exit 1; }
+  for order in forward backward last_first shuffled; do
+    for kind in helpers watched quiet mixed; do
+      "$@" "$length" $order $kind || { echo "This failed: $* $length $order $kind"; exit 1; }
+    done
+  done
 }
 
 check JavaScript stet run tests/nesting.stet --js --
 check Wasm stet run tests/nesting.stet --wasm --
 check Native stet run tests/nesting.stet --
+
+# Inlining changes how much stack each value takes.
+mkdir -p tmp
+stet build tests/nesting.stet -o tmp/nesting
+stet build tests/nesting.stet --js tmp/nesting_js
+check Native tmp/nesting
+check JavaScript node tmp/nesting_js/nesting.js
