@@ -1,7 +1,7 @@
 # Notes
 
 ## Open questions
-None.
+- Rule 13 can't hold for every computation, since a user's own code shares the stack: in Wasm, a chain of records with 50 fields overflows at about 300. Is it enough that README.md's limits are for computations of an ordinary size, and say so? That's assumed for now.
 
 ## Rules that must always hold
 1. Nothing that I'm watching changes between the time that I supplied and the wake time, unless I edit an input.

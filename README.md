@@ -162,8 +162,24 @@ fn main() {
 - **For ages in working minutes, watch `working_since` instead,** so that you sleep while the calendar is closed. Watch `is_working` too, so that the labels are brought up to date as it closes.
 - **A watched value that reads a quiet one still wakes you when that expires,** as it does for a helper, since it could change then. So have an overdue flag ask `has_reached`, and not read the age.
 
+## Long chains
+In a *chain*, such as a running balance, each value reads the one before. **Values nest, like function calls, whenever one reads another that isn't up to date yet.** That goes for helpers, watched values and quiet ones alike, in a refresh as well as in `get` or `expiry`. Nesting too deeply overflows the stack, which is a panic. A chain of up to this length is safe, in whatever order its values were made:
+
+| Host | Safe length |
+|-|-:|
+| Native | 20,000 |
+| JavaScript | 400 |
+| Wasm | 400 |
+
+Those are for a native program's default stack and for node's, and for computations of an ordinary size, such as one that reads and returns a record of a dozen fields. Your own code shares the stack, so allow less if it recurses or has very wide records: with 50 fields, about 300 fit in Wasm and 14,000 natively. A browser's worker, or another language that calls your library, may give you less stack too.
+
+**To build a longer chain, keep it from nesting.** A refresh takes the watched and quiet values oldest first, so this works for any length, on every host:
+1. Make each value after the ones that it reads. That includes a heading which reads the end of the chain.
+2. Watch each one, or make it quiet. Helpers can lie between them, so long as each run of those is within the safe length.
+3. Once you've added, edited or removed anything, refresh before you call `get` or `expiry`.
+
 ## Speed
-A refresh looks only at the values that have expired or that an edit reaches, and at what those read. A helper that nobody reads any more is visited once, and then costs no time. Quiet values cost what watched ones do, so 100,000 that haven't expired don't slow a refresh. With 100,000 labels, a wakeup that changes one takes about 1 µs, computing them all takes 100 ms, and they use about 60 MB. Each value keeps its own copy of its function's arguments, so share a large one, such as a Zone, with `Frozen.of`. Helpers that read each other nest like function calls, and so do watched or quiet values if you `get` one before a refresh. A chain of 100,000 small computations fits in a native program's stack, and a much longer one panics.
+A refresh looks only at the values that have expired or that an edit reaches, and at what those read. A helper that nobody reads any more is visited once, and then costs no time. Quiet values cost what watched ones do, so 100,000 that haven't expired don't slow a refresh. With 100,000 labels, a wakeup that changes one takes about 1 µs, computing them all takes 100 ms, and they use about 60 MB. Each value keeps its own copy of its function's arguments, so share a large one, such as a Zone, with `Frozen.of`.
 
 Each question about a calendar reads all of it, and then takes a step for each change of the clocks that it has to cross. With 1,000 special dates, one that covers the years 0 to 9999 takes under 100 ms. With 100, computing 1,000 timers that began a year ago takes about 40 ms. A zone from a TZ string that has daylight saving time all year is an exception: lib/zone takes milliseconds to find that its clocks never change, so there those timers take seconds. lib/tzdata has no such zone.
 

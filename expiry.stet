@@ -307,7 +307,7 @@ pub fn Graph.refresh(edit self, now: Moment) -> ignorable Update {
 
   reader.move_to(edit @reader, now)
 
-  // Values mostly read older ones, so starting with the oldest keeps a long chain from recursing.
+  // Starting with the oldest keeps a chain that was made in order from nesting, as README.md says.
   var changed = Set<Id>()
   due = @watched.take_due(now)
   for done, id in due {
