@@ -121,8 +121,8 @@ Tue 09:01  open, 389 working minutes left
 
 - **A value that's only wanted, or only safe, inside a branch has to be a helper.** A watched value wakes the program and is run at a refresh in its own right, whoever reads it. So one made by `derive` causes wakeups while its branch isn't taken, and panics there if it divides by zero. A quiet one is run at a refresh too, so it would also panic.
 - **Refresh before you sleep.** A wake time covers the graph as it was at that refresh, so refresh again after you edit, add or watch something, or make it quiet. Do so too if the system's clock is set back while you sleep. A refresh gives only the next moment, and not how far back the clock may go, so what you show can be wrong until then.
-- **A value's type has to be `Bytes`:** numbers, Text, Moments, optionals, lists, Maps, and your own types once they say `T is Bytes`. Values are kept encoded, so each `get` decodes a copy. A type doesn't compile if it has a `skip` field, contains itself or is an optional of an optional, and a Zone can't be an input. If you write how a type is encoded, as with a StandIn, it has to read back as it was, and nothing checks that. Stet takes such types for saved ones, and may ask you to record them before a release.
-- **Cells are values too,** so an `Input<List<Derived<Bool>>>` can feed a count of tasks that come and go.
+- **A value's type has to be `Bytes`:** numbers, Text, Moments, optionals, lists, Maps, and your own types once they say `T is Bytes`. Values are kept encoded, so each `get` decodes a copy, which matters for a [large table](#large-tables). A type doesn't compile if it has a `skip` field, contains itself or is an optional of an optional, and a Zone can't be an input. If you write how a type is encoded, as with a StandIn, it has to read back as it was, and nothing checks that. Stet takes such types for saved ones, and may ask you to record them before a release.
+- **Cells are values too,** so an `Input<List<Derived<Bool>>>` can feed a count of tasks that come and go. But that count costs all of its tasks at each wakeup for any one of them: from 7 to 30 ms for 100,000.
 - **A cell from another graph is refused.** Given such a *stranger*, `get`, `set`, `watch`, `make_quiet`, `unwatch`, `expiry`, `remove` and a computation's `get` panic, even if it's been removed from its own graph. `has` and `has_changed` are false, and it never equals one of this graph's cells. You can keep one inside a value, where it stays a stranger. A bare `id` is only unique within its graph.
 - **Number graphs that may be made at the same time,** such as one for each user. Two graphs are told apart only if they were made with different times, by as little as a microsecond, or different numbers. Refreshing doesn't change that. If both are the same, a mix-up usually isn't caught, and reads, edits or removes another cell.
 - **A Graph can't be copied,** so it can't go in state that's copied to undo a panic, such as term_ui's or shared_state's.
@@ -161,6 +161,34 @@ fn main() {
 
 - **For ages in working minutes, watch `working_since` instead,** so that you sleep while the calendar is closed. Watch `is_working` too, so that the labels are brought up to date as it closes.
 - **A watched value that reads a quiet one still wakes you when that expires,** as it does for a helper, since it could change then. So have an overdue flag ask `has_reached`, and not read the age.
+
+## Large tables
+**Don't keep a large table in one input.** Each `get` of a list decodes all of it, and an edit to it runs every value that reads it. So with a label for each of 60,000 rows, editing one row takes tens of seconds. Give each row its own input instead:
+
+```stet
+import local/expiry { Graph, Input, Reader }
+
+fn label(edit now: Reader, row: Input<Text>) -> Text { now.get(row).upper_ascii() }
+
+fn main() {
+  now = Moment.epoch()
+  var graph = Graph.new(now)
+  rows = List.filled_by(60_000, i => graph.input<Text>("row {i}"))
+  labels = rows.map(row => graph.derive(label(_, row)))
+  by_id = Map.of(labels, cell => (cell.id, cell))
+  Console.print("draw {graph.refresh(now).changed.size} labels")
+
+  graph.set(rows[41], "edited")
+  for id in graph.refresh(now).changed { Console.print("redraw {graph.get(by_id[id])}") }
+}
+```
+
+```text
+draw 60000 labels
+redraw EDITED
+```
+
+In a native program, all of that takes well under a second, and the edit and its refresh take a few microseconds. If rows come and go, add and remove their inputs and labels, and keep their order in a list that the labels don't read.
 
 ## Long chains
 In a *chain*, such as a running balance, each value reads the one before. **Values nest, like function calls, whenever one reads another that isn't up to date yet.** That goes for helpers, watched values and quiet ones alike, in a refresh as well as in `get` or `expiry`. Nesting too deeply overflows the stack, which is a panic. A chain of up to this length is safe, in whatever order its values were made:

@@ -1,6 +1,5 @@
 #!/bin/sh
-# Runs README.md's help desk and quiet labels as a user would, and checks that each prints what's
-# shown there.
+# Runs README.md's examples as a user would, and checks that each prints what's shown there.
 set -e
 
 package=$PWD
@@ -16,10 +15,17 @@ block() {
 
 stet new . tool empty
 stet add "$package" local/expiry
-for heading in 'Calendars' 'Quiet values'; do
+for heading in 'Calendars' 'Quiet values' 'Large tables'; do
   block stet "$heading" >src/main.stet
   block text "$heading" >shown
   stet run src/main.stet >printed
   test -s shown
   diff shown printed
 done
+
+# Building the table, drawing it and editing a row take under a second. The machine may be busy with
+# other scripts, so it gets three tries.
+block stet 'Large tables' >src/main.stet
+stet build -o tmp/table
+timeout 1 tmp/table || timeout 1 tmp/table || timeout 1 tmp/table ||
+  { echo "README.md's large table takes over a second."; exit 1; }

@@ -111,10 +111,26 @@ fn run_total() {
   })
 }
 
+fn row_label(edit now: Reader, row: Input<Text>) -> Text { now.get(row).upper_ascii() }
+
+fn run_table() {
+  var graph = Graph.new(start)
+  rows = List.filled_by(count, i => graph.input<Text>("row {i}"))
+  labels = rows.map(row => graph.derive(row_label(_, row)))
+  check(graph.refresh(start).changed.size == count)
+  timed("edit and refresh each of {count} rows in turn", () => {
+    for i, row in rows {
+      graph.set(row, "edited")
+      check(graph.refresh(start).changed.keys() == [labels[i].id])
+    }
+  })
+}
+
 fn main() {
   run_labels()
   run_quiet_labels()
   run_chain(count, is_watched: true)
   run_chain(count, is_watched: false)
   run_total()
+  run_table()
 }
