@@ -125,7 +125,7 @@ Tue 09:01  open, 389 working minutes left
 - **Cells are values too,** so an `Input<List<Derived<Bool>>>` can feed a count of tasks that come and go. But that count costs all of its tasks at each wakeup for any one of them: from 7 to 30 ms for 100,000.
 - **A cell from another graph is refused.** Given such a *stranger*, `get`, `set`, `watch`, `make_quiet`, `unwatch`, `expiry`, `remove` and a computation's `get` panic, even if it's been removed from its own graph. `has` and `has_changed` are false, and it never equals one of this graph's cells. You can keep one inside a value, where it stays a stranger. A bare `id` is only unique within its graph.
 - **Number graphs that may be made at the same time,** such as one for each user. Two graphs are told apart only if they were made with different times, by as little as a microsecond, or different numbers. Refreshing doesn't change that. If both are the same, a mix-up usually isn't caught, and reads, edits or removes another cell.
-- **A Graph can't be copied,** so it can't go in state that's copied to undo a panic, such as term_ui's or shared_state's.
+- **A Graph can't be copied,** so it can't go in state that's copied to undo a panic, such as term_ui's or shared_state's. See [where to keep one](#servers-and-web-pages).
 - **Reading a removed cell panics,** and so does a value that depends on itself.
 
 ## Quiet values
@@ -205,6 +205,63 @@ Those are for a native program's default stack and for node's, and for computati
 1. Make each value after the ones that it reads. That includes a heading which reads the end of the chain.
 2. Watch each one, or make it quiet. Helpers can lie between them, so long as each run of those is within the safe length.
 3. Once you've added, edited or removed anything, refresh before you call `get` or `expiry`.
+
+## Servers and web pages
+**Don't share a graph behind a lock.** A panic in an edit of a `locked` or `shared` value ends the whole process, even if the caller is in `tasks.isolated`. Computations run inside `refresh`, `get` and `expiry`, so one caller whose input makes one divide by zero would stop the server for everyone.
+
+**A server should keep each graph as a local variable of one isolated task,** such as a request, a connection's handler or a call of `tasks.isolated`. A panic then ends only that task, and loses only its graph. Give each caller its own graph if you can. If they have to share one, have them send requests to the task that owns it, and start that task again if it panics:
+
+```stet
+import tasks
+import local/expiry { Graph, Input, Reader }
+import server/mailbox
+
+// A caller sends a number of people, and is told each one's share.
+locked port Shares = mailbox.Mailbox<Int, Int>
+
+fn share(edit now: Reader, people: Input<Int>) -> Int { 60 / now.get(people) }
+
+fn serve_graph() {
+  var graph = Graph.new(Clock.now())
+  people = graph.input(1)
+  each_gets = graph.derive(share(_, people))
+  mailbox.serve(Shares, count => {
+    graph.set(people, count)
+    graph.refresh(Clock.now())
+    graph.get(each_gets)
+  })
+}
+
+fn keep_serving() {
+  while not tasks.is_canceled() {
+    tasks.isolated(() => serve_graph()) catch tasks.StopReport(_) {
+      Log.line("starting a new graph")
+    }
+  }
+}
+
+fn run_callers() {
+  answers = tasks.map([3, 0, 4], count => {
+    "{count} people get {mailbox.call(Shares, count)} each" catch _ { "{count} people: it failed" }
+  })
+
+  for answer in answers { Console.print(answer) }
+}
+
+fn main() {
+  with Shares = mailbox.new() { tasks.cancel_when(run_callers, keep_serving) }
+}
+```
+
+```text
+3 people get 20 each
+0 people: it failed
+4 people get 15 each
+```
+
+The new graph has none of the old one's edits, so keep the inputs that matter in a store too, and build it from those. Save an edit only once its refresh has returned, or the new graph may panic in the same way.
+
+**A web page has to keep its graph in a task,** as a local variable, since a page's `var` can't hold one. Have the task copy what's to be shown into vars.
 
 ## Speed
 A refresh looks only at the values that have expired or that an edit reaches, and at what those read. A helper that nobody reads any more is visited once, and then costs no time. Quiet values cost what watched ones do, so 100,000 that haven't expired don't slow a refresh. With 100,000 labels, a wakeup that changes one takes about 1 µs, computing them all takes 100 ms, and they use about 60 MB. Each value keeps its own copy of its function's arguments, so share a large one, such as a Zone, with `Frozen.of`.

@@ -15,7 +15,7 @@ block() {
 
 stet new . tool empty
 stet add "$package" local/expiry
-for heading in 'Calendars' 'Quiet values' 'Large tables'; do
+for heading in 'Calendars' 'Quiet values' 'Large tables' 'Servers and web pages'; do
   block stet "$heading" >src/main.stet
   block text "$heading" >shown
   stet run src/main.stet >printed
