@@ -121,7 +121,7 @@ Tue 09:01  open, 389 working minutes left
 
 - **A value that's only wanted, or only safe, inside a branch has to be a helper.** A watched value wakes the program and is run at a refresh in its own right, whoever reads it. So one made by `derive` causes wakeups while its branch isn't taken, and panics there if it divides by zero. A quiet one is run at a refresh too, so it would also panic.
 - **Refresh before you sleep.** A wake time covers the graph as it was at that refresh, so refresh again after you edit, add or watch something, or make it quiet. Do so too if the system's clock is set back while you sleep. A refresh gives only the next moment, and not how far back the clock may go, so what you show can be wrong until then.
-- **A value's type has to be `Bytes`:** numbers, Text, Moments, optionals, lists, Maps, and your own types once they say `T is Bytes`. Values are kept encoded, so each `get` decodes a copy, which matters for a [large table](#large-tables). A type doesn't compile if it has a `skip` field, contains itself or is an optional of an optional, and a Zone can't be an input. If you write how a type is encoded, as with a StandIn, it has to read back as it was, and nothing checks that. Stet takes such types for saved ones, and may ask you to record them before a release.
+- **A value's type has to be `Bytes`:** numbers, Text, Moments, optionals, lists, Maps, and your own types once they say `T is Bytes`. `Calendar`, `SpecialDate`, `Shift`, `Hours`, `Weekday`, `Window` and `Rounding` all are, so a list of holidays can be an input. Values are kept encoded, so each `get` decodes a copy, which matters for a [large table](#large-tables). A type doesn't compile if it has a `skip` field, contains itself or is an optional of an optional, and a Zone can't be an input. If you write how a type is encoded, as with a StandIn, it has to read back as it was, and nothing checks that. Stet takes such types for saved ones, and may ask you to record them before a release.
 - **Cells are values too,** so an `Input<List<Derived<Bool>>>` can feed a count of tasks that come and go. But that count costs all of its tasks at each wakeup for any one of them: from 7 to 30 ms for 100,000.
 - **A cell from another graph is refused.** Given such a *stranger*, `get`, `set`, `watch`, `make_quiet`, `unwatch`, `expiry`, `remove` and a computation's `get` panic, even if it's been removed from its own graph. `has` and `has_changed` are false, and it never equals one of this graph's cells. You can keep one inside a value, where it stays a stranger. A bare `id` is only unique within its graph.
 - **Number graphs that may be made at the same time,** such as one for each user. Two graphs are told apart only if they were made with different times, by as little as a microsecond, or different numbers. Refreshing doesn't change that. If both are the same, a mix-up usually isn't caught, and reads, edits or removes another cell.
@@ -129,7 +129,7 @@ Tue 09:01  open, 389 working minutes left
 - **Reading a removed cell panics,** and so does a value that depends on itself.
 
 ## Quiet values
-A quiet value is for a label that can wait until you're awake anyway. Each refresh brings it up to date, and lists it among the watched values if it has changed, but the wake time ignores it. `expiry` still gives its own. A helper that's made quiet is reported by the next refresh, and going from watched to quiet, or back, isn't itself a change.
+A quiet value is for a label that can wait until you're awake anyway. Each refresh brings it up to date, and lists it among the watched values if it differs from what it was at the refresh before. It needn't be listed if it changed and changed back. The wake time ignores it, though `expiry` still gives its own. A helper that's made quiet is reported by the next refresh, and going from watched to quiet, or back, isn't itself a change.
 
 **To have many labels share one wakeup each minute,** make them all quiet, and watch one value that changes each minute. No label is then more than a minute behind. These 200 ages would otherwise wake the program 200 times a minute:
 
@@ -307,6 +307,9 @@ These tell graphs apart only by the time and the number that they were made with
 - `has` is true of exactly the graph's own cells that it still holds, and `remove` frees the cell that it's given. That it frees no other is only tested.
 - For a refresh's Update, `has_changed` is true of exactly the graph's own cells that it lists.
 
+**Kept values** (proved.stet)
+- A `Calendar`, `SpecialDate`, `Shift`, `Hours`, `Weekday`, `Window` or `Rounding` that's encoded decodes as the same value, whether it's alone, in a list or an optional.
+
 ### Where the proofs stop
 A computation is your code, so the proofs can't see into it. Those on carrying limits, on refreshing and on a graph's time and number suppose that it does nothing to its Reader but call its methods (`is_intact` in reader.stet). Any series of those calls is proved to keep what those proofs rely on. For a reused result to equal a fresh one, two more things have to be true: a computation gives the same result for the same answers, and a value decodes as what was encoded.
 
@@ -325,6 +328,8 @@ Each of these panics if it's false:
 - That a branch which isn't taken is never run, beyond the one check above.
 - How soon `is_open` and `today` expire.
 - That a stranger's panic says why, and that a graph never refuses a cell of its own.
+- When values nest, and the safe lengths of chains.
+- That what an earlier version saved still reads back.
 - That a correct program never panics or hangs, the order of the changed values, and the speed.
 
-tests/model.tests runs generated graphs beside a model that computes everything afresh, and compares each value, reported change and wake time. Those graphs use every kind of reading, move the clock both ways, add and remove cells, switch values among watched, quiet and helper, and have branches that panic if they're run. `is_open` and `today` are also compared with lib/zone's wall clock around clock changes, and so is every question about generated calendars, in working_time.tests. tests/help_desk.tests and tests/quiet.tests have worked examples, test/large_calendars.stet times the largest calendars, and test/readme.sh runs the help desk and the quiet labels above. tests/strangers.tests tries each call with the cells of generated pairs of graphs. test/scale.stet runs graphs of 100,000 values, including the chain of helpers. test/idle.stet checks that values which a call has no need of don't slow it down.
+tests/model.tests runs generated graphs beside a model that computes everything afresh, and compares each value, reported change and wake time. Those graphs use every kind of reading, move the clock both ways, add and remove cells, switch values among watched, quiet and helper, and have branches that panic if they're run. `is_open` and `today` are also compared with lib/zone's wall clock around clock changes, and so is every question about generated calendars, in working_time.tests. tests/help_desk.tests and tests/quiet.tests have worked examples, test/large_calendars.stet times the largest calendars, and test/readme.sh runs each example above whose output is shown, and times the large table. tests/strangers.tests tries each call with the cells of generated pairs of graphs. test/scale.stet runs graphs of 100,000 values, including a chain of helpers that each add one. test/hosts.sh runs a chain of each safe length on its host, made in four orders, and runs the chain of 10,000 in tests/chains.tests as JavaScript and Wasm. test/kept_types.sh keeps and edits generated values of each type for asking about the time. test/idle.stet checks that values which a call has no need of don't slow it down.
