@@ -43,7 +43,7 @@ A computation is a named function that takes a `Reader`. The Reader never gives 
 | `now.next_change(calendar, zone)` | The first later moment at which it closes or opens, or none if it never does. |
 | `now.working_since(calendar, zone, start, unit)`, `now.working_until(calendar, zone, end, unit)` | Like `since` and `until`, with the same roundings, but counting only while it's open. |
 
-Ask only what you need, since each answer that expires is a wakeup. To choose between minutes and hours, test `now.is_before(posted + 1h)`, and not `now.since(posted, 1m) < 60`, which expires every minute. `is_open` and `today` also expire whenever the zone's clocks change, and `is_open` can where one stretch of hours runs into another, so a shop that never closes wakes you each midnight. The four questions about a calendar have no such spare wakeups: each expires exactly when its answer changes.
+Ask only what you need, since each answer that expires is a wakeup, even if the value that's computed from it turns out the same. To choose between minutes and hours, test `now.is_before(posted + 1h)`, and not `now.since(posted, 1m) < 60`, which expires every minute. `is_open` and `today` also expire whenever the zone's clocks change, and `is_open` can where one stretch of hours runs into another, so a shop that never closes wakes you each midnight. The four questions about a calendar have no such spare wakeups: each expires exactly when its answer changes.
 
 ## Calendars
 A `Calendar { weekly, special_dates }` has a list of `Hours`, and a list of `SpecialDate { date, shifts }`. It's a value like any other, so make it an input if you'll add holidays while the program runs. Two of its methods don't involve the present time, so they work with or without a graph, and cause no wakeup:
@@ -53,8 +53,8 @@ A `Calendar { weekly, special_dates }` has a list of `Hours`, and a list of `Spe
 | `calendar.working_time(zone, from, to)` | The real time that passes while it's open, to the microsecond. It's negative if `to` is the earlier. |
 | `calendar.deadline(zone, start, amount)` | The earliest moment, from `start` on, by which that much working time has passed, or none if there will never be enough. An amount that runs out at closing time is due then. |
 
-- **A special date's shifts replace the weekly hours that open on that date,** so with none it's a holiday. Hours that opened the evening before still run to their end. The dates may be in any order, and if one is given twice, the later entry counts.
-- **A `Shift { opens, closes }` follows the wall clock, as Hours do.** It includes its opening and leaves out its closing, and runs into the next day if it closes at or before its opening time. Hours that overlap or touch count once.
+- **A special date's shifts replace the weekly hours that open on that date,** so with none it's a holiday. Hours or shifts that opened the evening before still run to their end. The dates may be in any order, and if one is given twice, the later entry counts.
+- **`Hours` and a `Shift { opens, closes }` both follow the wall clock.** Each includes its opening and leaves out its closing, and runs into the next day if it closes at or before its opening time, so 00:00 to 00:00 is a whole day. Hours that overlap or touch count once.
 - **Beyond the years 0 to 9999, the weekly hours go on, and the zone's clocks no longer change.** Time ends with the last Moment, about 18,000 years after 1970, so a change or a deadline that would be later is none.
 
 This help desk closes early before Easter. In place of sleeping, it jumps to each wake time:
@@ -121,7 +121,7 @@ Tue 09:01  open, 389 working minutes left
 
 - **A value that's only wanted, or only safe, inside a branch has to be a helper.** A watched value wakes the program and is run at a refresh in its own right, whoever reads it. So one made by `derive` causes wakeups while its branch isn't taken, and panics there if it divides by zero. A quiet one is run at a refresh too, so it would also panic.
 - **Refresh before you sleep.** A wake time covers the graph as it was at that refresh, so refresh again after you edit, add or watch something, or make it quiet. Do so too if the system's clock is set back while you sleep. A refresh gives only the next moment, and not how far back the clock may go, so what you show can be wrong until then.
-- **A value's type has to be `Bytes`:** numbers, Text, Moments, optionals, lists, Maps, and your own types once they say `T is Bytes`. `Calendar`, `SpecialDate`, `Shift`, `Hours`, `Weekday`, `Window` and `Rounding` all are, so a list of holidays can be an input. Values are kept encoded, so each `get` decodes a copy, which matters for a [large table](#large-tables). A type doesn't compile if it has a `skip` field, contains itself or is an optional of an optional, and a Zone can't be an input. If you write how a type is encoded, as with a StandIn, it has to read back as it was, and nothing checks that. Stet takes such types for saved ones, and may ask you to record them before a release.
+- **A value's type has to be `Bytes`:** numbers, Text, Moments, optionals, lists, Maps, and your own types once they say `T is Bytes`. `Calendar`, `SpecialDate`, `Shift`, `Hours`, `Weekday`, `Window` and `Rounding` all are, so a list of holidays can be an input. Values are kept encoded, so each `get` decodes a copy, which matters for a [large table](#large-tables). A type doesn't compile if it has a `skip` field, contains itself or is an optional of an optional, and a Zone can't be an input. If you write how a type is encoded, as with a StandIn, it has to read back as it was, and nothing checks that. Stet takes such types for saved ones, and may ask you to record them before a release. What you've saved of this package's types with any earlier version still reads back.
 - **Cells are values too,** so an `Input<List<Derived<Bool>>>` can feed a count of tasks that come and go. But that count costs all of its tasks at each wakeup for any one of them: from 7 to 30 ms for 100,000.
 - **A cell from another graph is refused.** Given such a *stranger*, `get`, `set`, `watch`, `make_quiet`, `unwatch`, `expiry`, `remove` and a computation's `get` panic, even if it's been removed from its own graph. `has` and `has_changed` are false, and it never equals one of this graph's cells. You can keep one inside a value, where it stays a stranger. A bare `id` is only unique within its graph.
 - **Number graphs that may be made at the same time,** such as one for each user. Two graphs are told apart only if they were made with different times, by as little as a microsecond, or different numbers. Refreshing doesn't change that. If both are the same, a mix-up usually isn't caught, and reads, edits or removes another cell.
@@ -129,7 +129,7 @@ Tue 09:01  open, 389 working minutes left
 - **Reading a removed cell panics,** and so does a value that depends on itself.
 
 ## Quiet values
-A quiet value is for a label that can wait until you're awake anyway. Each refresh brings it up to date, and lists it among the watched values if it differs from what it was at the refresh before. It needn't be listed if it changed and changed back. The wake time ignores it, though `expiry` still gives its own. A helper that's made quiet is reported by the next refresh, and going from watched to quiet, or back, isn't itself a change.
+A quiet value is for a label that can wait until you're awake anyway. Each refresh brings it up to date, and lists it among the watched values if it differs from what it was at the refresh before. It needn't be listed if it changed and changed back. The wake time ignores it, though `expiry` still gives its own. A helper that's made quiet or watched is reported by the next refresh. Going from watched to quiet, or back, isn't itself a change, and doesn't cancel one that's still to be reported.
 
 **To have many labels share one wakeup each minute,** make them all quiet, and watch one value that changes each minute. No label is then more than a minute behind. These 200 ages would otherwise wake the program 200 times a minute:
 
