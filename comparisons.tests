@@ -1,6 +1,5 @@
 import ./span { earliest, latest }
-
-const noon: Moment = Moment.epoch() + 12h
+import ./tests/samples { noon }
 
 test "a deadline is reached on the dot, and passed just after" {
   expect not has_reached(noon - 1us, noon).answer and has_reached(noon, noon).answer

@@ -1,12 +1,8 @@
 import time { TimeOfDay }
 import zone { Zone }
+import ./tests/computations { count_true, is_overdue }
 import ./tests/panics { panic_of }
-
-const noon: Moment = Moment.epoch() + 12h
-
-fn is_overdue(edit now: Reader, deadline: Input<Moment>) -> Bool {
-  now.has_reached(now.get(deadline))
-}
+import ./tests/samples { noon }
 
 fn status(edit now: Reader, is_done: Input<Bool>, overdue: Derived<Bool>) -> Text {
   if now.get(is_done) { "done" } else if now.get(overdue) { "overdue" } else { "open" }
@@ -276,10 +272,6 @@ test "a window can be edited" {
 
   graph.set(maintenance, Window { start: noon, length: 10m, period: 24h })
   expect graph.refresh(noon).wake == noon + 10m and graph.get(down)
-}
-
-fn count_true(edit now: Reader, flags: Input<List<Derived<Bool>>>) -> Int {
-  now.get(flags).count(flag => now.get(flag))
 }
 
 test "values can come and go under a total, in either order" {

@@ -1,6 +1,5 @@
 import ./span { earliest, latest }
-
-const noon: Moment = Moment.epoch() + 12h
+import ./tests/samples { noon }
 
 fn minutes(length: Duration, rounding: Rounding) -> Int {
   count = since(noon + length, noon, 1m, rounding).answer

@@ -1,15 +1,4 @@
-import tzdata
-
-fn utc(text: Str) -> Moment { time.parse("{text}:00Z") else panic("it isn't a time") }
-fn named(name: Str) -> Zone { tzdata.load(name) else panic("it isn't a zone") }
-
-fn hours(days: [Weekday], opens: Str, closes: Str) -> Hours {
-  Hours {
-    days,
-    opens: TimeOfDay.parse(opens) else panic("it isn't a time of day"),
-    closes: TimeOfDay.parse(closes) else panic("it isn't a time of day"),
-  }
-}
+import ./tests/samples { hours, named, odd_zones, utc }
 
 // Berlin's clocks went from 02:00 to 03:00 on Sunday 2026-03-29, and from 03:00 back to 02:00 on
 // Sunday 2026-10-25, both at 01:00 UTC.
@@ -19,25 +8,25 @@ fn in_berlin(schedule: [Hours], now: Str) -> (Bool, Moment?) {
 }
 
 test "a shop closes for lunch, and sleeps through the weekend" {
-  shop = [hours(weekdays, "09:00", "12:00"), hours(weekdays, "13:00", "17:30")]
+  shop = [hours(weekdays, "09:00-12:00"), hours(weekdays, "13:00-17:30")]
   expect in_berlin(shop, "2026-01-09T08:00") == (true, utc("2026-01-09T11:00"))
   expect in_berlin(shop, "2026-01-09T11:00") == (false, utc("2026-01-09T12:00"))
   expect in_berlin(shop, "2026-01-09T16:30") == (false, utc("2026-01-12T08:00"))
 }
 
 test "hours can run past midnight, and past the end of the week" {
-  expect in_berlin([hours([:sunday], "22:00", "02:00")], "2026-01-12T00:30")
+  expect in_berlin([hours([:sunday], "22:00-02:00")], "2026-01-12T00:30")
     == (true, utc("2026-01-12T01:00"))
-  expect in_berlin([hours([:sunday], "00:00", "00:00")], "2026-01-11T12:00")
+  expect in_berlin([hours([:sunday], "00:00-00:00")], "2026-01-11T12:00")
     == (true, utc("2026-01-11T23:00"))
 }
 
 test "hours follow the wall clock when it changes" {
-  shop = [hours(weekdays, "09:00", "17:00")]
+  shop = [hours(weekdays, "09:00-17:00")]
   expect in_berlin(shop, "2026-03-28T12:00") == (false, utc("2026-03-29T01:00"))
   expect in_berlin(shop, "2026-03-29T01:00") == (false, utc("2026-03-30T07:00"))
 
-  night = [hours([:sunday], "02:15", "02:45")]
+  night = [hours([:sunday], "02:15-02:45")]
   expect not in_berlin(night, each("2026-03-29T00:30", "2026-03-29T01:30")).0
   expect in_berlin(night, "2026-10-25T00:30") == (true, utc("2026-10-25T00:45"))
   expect in_berlin(night, "2026-10-25T01:30") == (true, utc("2026-10-25T01:45"))
@@ -67,13 +56,8 @@ fn is_open_by_wall_clock(now: Moment, schedule: [Hours], place: Zone) -> Bool {
   })
 }
 
-// Between them, these have a change of half an hour, one at midnight, and a day that was skipped.
-const odd_zones: List<Text> = [
-  "Europe/Berlin", "Australia/Lord_Howe", "America/Sao_Paulo", "Pacific/Apia",
-]
-
 // Returns a span's ends and some moments between them.
-fn samples(span: Span) -> List<Moment> {
+fn moments_in(span: Span) -> List<Moment> {
   List.filled_by(16, i => span.first + (span.last - span.first) / 16 * i) + [span.last]
 }
 
@@ -91,9 +75,9 @@ test "readings hold throughout their spans as the clocks change" (
         open = is_open(now, schedule, place)
         date = today(now, place)
         expect open.span.has(now) and date.span.has(now)
-        expect samples(open.span)
+        expect moments_in(open.span)
           .all(at => is_open_by_wall_clock(at, schedule, place) == open.answer)
-        expect samples(date.span).all(at => place.to_local(at).date == date.answer)
+        expect moments_in(date.span).all(at => place.to_local(at).date == date.answer)
       }
     }
   }
@@ -101,15 +85,15 @@ test "readings hold throughout their spans as the clocks change" (
 
 // Returns whether the readings at `now` are the ones that would be made throughout their spans.
 fn is_steady(now: Moment, place: Zone) -> Bool {
-  shop = [hours(weekdays, "09:00", "17:00")]
+  shop = [hours(weekdays, "09:00-17:00")]
   open = is_open(now, shop, place)
   date = today(now, place)
   offset = offset_at(now, place)
   open.span.has(now)
     and date.span.has(now)
-    and samples(open.span).all(at => is_open(at, shop, place).answer == open.answer)
-    and samples(date.span).all(at => today(at, place).answer == date.answer)
-    and samples(offset.span).all(at => offset_at(at, place).answer == offset.answer)
+    and moments_in(open.span).all(at => is_open(at, shop, place).answer == open.answer)
+    and moments_in(date.span).all(at => today(at, place).answer == date.answer)
+    and moments_in(offset.span).all(at => offset_at(at, place).answer == offset.answer)
 }
 
 test "readings hold at the ends of the calendar, and beyond" {

@@ -2,8 +2,7 @@
 // their runs by reaching past the Reader's public methods.
 
 import ./expiry { Derived, Graph, Input }
-
-const noon: Moment = Moment.epoch() + 12h
+import ./tests/samples { noon }
 
 fn count_run(edit now: Reader, runs: Input<Int>) {
   _ = now.nodes.set(runs.id, bytes.encode(get_unrecorded(edit now, runs) + 1))

@@ -1,6 +1,6 @@
 import ./span { earliest, latest }
+import ./tests/samples { noon }
 
-const noon: Moment = Moment.epoch() + 12h
 const lunch: Window = Window { start: noon, length: 1h, period: 24h }
 
 fn is_lunch(after_noon: Duration) -> (Bool, Duration?) {

@@ -5,7 +5,7 @@
 import random
 import time { Date, TimeOfDay }
 import ./expiry { Calendar, Hours, Shift, SpecialDate, Weekday }
-import ./tests/samples { named, utc }
+import ./tests/samples { named, odd_zones, utc }
 
 const slot = 30m
 const slots_in_day = 48
@@ -15,11 +15,6 @@ const reach = 4
 
 // The model sees a usual week beyond those on each side.
 const horizon = reach + 10
-
-// Between them, these have a change of half an hour, one at midnight, and a day that was skipped.
-const odd_zones: List<Text> = [
-  "Europe/Berlin", "Australia/Lord_Howe", "America/Sao_Paulo", "Pacific/Apia",
-]
 
 // Most are in the small hours, where they meet each other and the clock changes.
 fn random_time(edit rng: random.Rng) -> TimeOfDay {

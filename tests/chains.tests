@@ -2,16 +2,14 @@
 // JavaScript and as Wasm, which have far less stack.
 
 import expiry { Derived, Graph, Input, Reader, Update }
-import ./samples { utc }
+import ./computations { minutes_since }
+import ./samples { noon }
 
-const noon: Moment = utc("2027-03-26T12:00")
-
-fn minutes(edit now: Reader, start: Input<Moment>) -> Int { now.since(now.get(start), 1m) }
 fn plus_one(edit now: Reader, before: Derived<Int>) -> Int { now.get(before) + 1 }
 
 // Returns a helper for the minutes since `start`, and then `length` more.
 fn add_chain(edit graph: Graph, start: Input<Moment>, length: Int) -> List<Derived<Int>> {
-  var chain: List<Derived<Int>> = [graph.helper(minutes(_, start))]
+  var chain: List<Derived<Int>> = [graph.helper(minutes_since(_, start))]
   for i in 0..length { chain.push(graph.helper(plus_one(_, chain[i]))) }
   chain
 }

@@ -10,41 +10,41 @@ import ./samples {
 fn berlin() -> Zone { named("Europe/Berlin") }
 
 // Takes a time on Berlin's wall clock in 2027, such as "03-25T10:30".
-fn at(text: Str) -> Moment {
+fn local(text: Str) -> Moment {
   parsed = zone.parse_iso8601("2027-{text}") else panic("it isn't a time")
   :unique(moment) = parsed.moment_in(berlin()) else panic("the clocks don't show it just once")
   moment
 }
 
-fn raised() -> Moment { at("03-25T10:30") }
+fn raised() -> Moment { local("03-25T10:30") }
 
 test "working time leaves out holidays, and is negative the other way" {
-  expect office().working_time(berlin(), raised(), at("03-30T15:30")) == 8h
-  expect office().working_time(berlin(), at("03-30T15:30"), raised()) == -8h
+  expect office().working_time(berlin(), raised(), local("03-30T15:30")) == 8h
+  expect office().working_time(berlin(), local("03-30T15:30"), raised()) == -8h
   expect office().working_time(berlin(), raised(), raised()) == 0s
 }
 
 test "working time is the real time that passes, whatever the clocks do" {
-  expect night_shift().working_time(berlin(), at("03-27T12:00"), at("03-28T12:00")) == 7h
-  expect night_shift().working_time(berlin(), at("10-30T12:00"), at("10-31T12:00")) == 9h
-  expect early_sundays().working_time(berlin(), at("10-30T12:00"), at("10-31T12:00")) == 2h
+  expect night_shift().working_time(berlin(), local("03-27T12:00"), local("03-28T12:00")) == 7h
+  expect night_shift().working_time(berlin(), local("10-30T12:00"), local("10-31T12:00")) == 9h
+  expect early_sundays().working_time(berlin(), local("10-30T12:00"), local("10-31T12:00")) == 2h
 }
 
 test "hours that overlap or touch are worked once" {
-  expect overlapping().working_time(berlin(), at("01-15T00:00"), at("01-16T00:00")) == 9h
+  expect overlapping().working_time(berlin(), local("01-15T00:00"), local("01-16T00:00")) == 9h
 }
 
 test "a deadline is the earliest moment by which the time has been worked" {
-  expect office().deadline(berlin(), raised(), 8h) == at("03-30T15:30")
-  expect office().deadline(berlin(), raised(), 90m) == at("03-25T12:00")
-  expect office().deadline(berlin(), raised(), 90m + 1us) == at("03-30T09:00") + 1us
-  expect office().deadline(berlin(), at("03-27T12:00"), 0s) == at("03-27T12:00")
-  expect office().deadline(berlin(), at("03-27T12:00"), 1h) == at("03-30T10:00")
+  expect office().deadline(berlin(), raised(), 8h) == local("03-30T15:30")
+  expect office().deadline(berlin(), raised(), 90m) == local("03-25T12:00")
+  expect office().deadline(berlin(), raised(), 90m + 1us) == local("03-30T09:00") + 1us
+  expect office().deadline(berlin(), local("03-27T12:00"), 0s) == local("03-27T12:00")
+  expect office().deadline(berlin(), local("03-27T12:00"), 1h) == local("03-30T10:00")
 }
 
 test "there's no deadline if there will never be enough time" {
-  expect never_open().deadline(berlin(), at("01-15T12:00"), 1s) is none
-  expect never_open().deadline(berlin(), at("01-15T12:00"), 0s) == at("01-15T12:00")
+  expect never_open().deadline(berlin(), local("01-15T12:00"), 1s) is none
+  expect never_open().deadline(berlin(), local("01-15T12:00"), 0s) == local("01-15T12:00")
 
   once = Calendar { weekly: [], special_dates: [special("9000-07-01", "09:00-10:00")] }
   expect once.deadline(berlin(), raised(), 1h) == utc("9000-07-01T08:00")
@@ -94,21 +94,21 @@ fn Sign.show(edit self, now: Moment) -> (Bool, Moment?) {
 
 test "the office's sign sleeps through holidays and a change of the clocks" {
   var sign = Sign.new(office())
-  expect sign.show(at("03-25T11:00")) == (true, at("03-25T12:00"))
-  expect sign.show(at("03-25T12:00")) == (false, utc("2027-03-30T07:00"))
-  expect sign.show(at("04-02T17:00")) == (false, at("04-03T10:00"))
-  expect sign.show(at("03-25T11:00")) == (true, at("03-25T12:00"))
+  expect sign.show(local("03-25T11:00")) == (true, local("03-25T12:00"))
+  expect sign.show(local("03-25T12:00")) == (false, utc("2027-03-30T07:00"))
+  expect sign.show(local("04-02T17:00")) == (false, local("04-03T10:00"))
+  expect sign.show(local("03-25T11:00")) == (true, local("03-25T12:00"))
 }
 
 test "a night shift runs into its holiday, and doesn't begin on it" {
   var sign = Sign.new(night_shift())
-  expect sign.show(at("03-26T03:00")) == (true, at("03-26T06:00"))
-  expect sign.show(at("03-26T06:00")) == (false, at("03-27T22:00"))
+  expect sign.show(local("03-26T03:00")) == (true, local("03-26T06:00"))
+  expect sign.show(local("03-26T06:00")) == (false, local("03-27T22:00"))
 }
 
 test "hours that the clocks repeat open twice" {
   var sign = Sign.new(early_sundays())
-  expect sign.show(at("10-30T12:00")) == (false, utc("2027-10-30T23:00"))
+  expect sign.show(local("10-30T12:00")) == (false, utc("2027-10-30T23:00"))
   expect sign.show(utc("2027-10-30T23:00")) == (true, utc("2027-10-31T00:30"))
   expect sign.show(utc("2027-10-31T00:30")) == (false, utc("2027-10-31T01:00"))
   expect sign.show(utc("2027-10-31T01:00")) == (true, utc("2027-10-31T01:30"))
@@ -120,11 +120,11 @@ fn sign_at(calendar: Calendar, now: Moment) -> (Bool, Moment?) {
 }
 
 test "neither midnight nor a join between hours is a change" {
-  now = at("01-15T12:00")
+  now = local("01-15T12:00")
   christmas = Calendar { ..always_open(), special_dates: [special("2030-12-25")] }
   expect sign_at(always_open(), now) == (true, none)
   expect sign_at(christmas, now) == (true, utc("2030-12-24T23:00"))
-  expect sign_at(overlapping(), now) == (true, at("01-15T18:00"))
+  expect sign_at(overlapping(), now) == (true, local("01-15T18:00"))
   expect sign_at(never_open(), now) == (false, none)
 }
 
@@ -148,7 +148,7 @@ fn spent_rounded(edit now: Reader, unit: Duration, rounding: Rounding) -> Int {
 }
 
 fn left(edit now: Reader, unit: Duration) -> Int {
-  now.working_until(office(), berlin(), at("03-30T15:30"), unit)
+  now.working_until(office(), berlin(), local("03-30T15:30"), unit)
 }
 
 // A graph that watches one count.
@@ -162,28 +162,28 @@ fn Timer.new(take compute: fn(edit Reader) -> Int) -> Timer {
 
 // Returns the count and the wake time.
 fn Timer.show(edit self, now: Str) -> (Int, Moment?) {
-  wake = @graph.refresh(at(now)).wake
+  wake = @graph.refresh(local(now)).wake
   (@graph.get(@count), wake)
 }
 
 test "working time since a moment stands still while the office is closed" {
   var hours = Timer.new(spent(_, 1h))
-  expect hours.show("03-25T11:45") == (1, at("03-30T09:30"))
-  expect hours.show("03-24T16:00") == (-3, at("03-24T16:30"))
+  expect hours.show("03-25T11:45") == (1, local("03-30T09:30"))
+  expect hours.show("03-24T16:00") == (-3, local("03-24T16:30"))
 
   var minutes_up = Timer.new(spent_rounded(_, 1m, :up))
-  expect minutes_up.show("03-25T12:00") == (90, at("03-30T09:00") + 1us)
+  expect minutes_up.show("03-25T12:00") == (90, local("03-30T09:00") + 1us)
 
   var nearest_hours = Timer.new(spent_rounded(_, 1h, :nearest))
-  expect nearest_hours.show("03-25T12:00") == (2, at("03-30T10:00"))
+  expect nearest_hours.show("03-25T12:00") == (2, local("03-30T10:00"))
 }
 
 test "a countdown of working time stands still too, and goes on below zero" {
   var minutes = Timer.new(left(_, 1m))
-  expect minutes.show("03-25T11:59") == (391, at("03-25T12:00"))
-  expect minutes.show("03-25T12:00") == (390, at("03-30T09:01"))
-  expect minutes.show("03-30T15:30") == (0, at("03-30T15:31"))
-  expect minutes.show("03-31T10:00") == (-150, at("03-31T10:01"))
+  expect minutes.show("03-25T11:59") == (391, local("03-25T12:00"))
+  expect minutes.show("03-25T12:00") == (390, local("03-30T09:01"))
+  expect minutes.show("03-30T15:30") == (0, local("03-30T15:31"))
+  expect minutes.show("03-31T10:00") == (-150, local("03-31T10:01"))
 }
 
 fn seconds_never_worked(edit now: Reader, start: Moment) -> Int {
@@ -218,20 +218,20 @@ fn minutes_left(edit now: Reader, desk: Input<Calendar>, due: Derived<Moment?>) 
 }
 
 test "a holiday that's added changes just the answers that it reaches" {
-  now = at("03-28T12:00")
+  now = local("03-28T12:00")
   var graph = Graph.new(now), calendar = office()
   desk = graph.input(calendar)
   open = graph.derive(is_desk_open(_, desk))
   change = graph.derive(desk_change(_, desk))
   due = graph.derive(deadline(_, desk))
   minutes = graph.derive(minutes_left(_, desk, due))
-  expect graph.refresh(now).wake == at("03-30T09:00")
+  expect graph.refresh(now).wake == local("03-30T09:00")
 
   calendar.special_dates.push(special("2027-03-30"))
   graph.set(desk, calendar)
   update = graph.refresh(now)
-  expect update.changed.keys() == [change.id, due.id] and update.wake == at("03-31T09:00")
-  expect graph.get(change) == at("03-31T09:00") and graph.get(due) == at("03-31T15:30")
+  expect update.changed.keys() == [change.id, due.id] and update.wake == local("03-31T09:00")
+  expect graph.get(change) == local("03-31T09:00") and graph.get(due) == local("03-31T15:30")
   expect not graph.get(open) and graph.get(minutes) == 390
   expect graph.expiry(due) is none
 }

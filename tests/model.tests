@@ -87,7 +87,7 @@ fn random_term(edit rng: random.Rng, inputs: [Int], values: [Int], depth: Int) -
 
 data Cells { inputs: List<Input<Int>>, values: List<Derived<Int>> }
 
-fn at(micros: Int) -> Moment { Moment.epoch() + micros * 1us }
+fn moment_of(micros: Int) -> Moment { Moment.epoch() + micros * 1us }
 
 fn on_the_hour(hours: Int) -> TimeOfDay { TimeOfDay.of(hours, 0, 0) else panic("it's in range") }
 
@@ -108,12 +108,16 @@ fn compute(edit now: Reader, term: Term, cells: Cells) -> Int {
     :number(n) => n
     :input(i) => now.get(cells.inputs[i])
     :value(i) => now.get(cells.values[i])
-    :has_reached(i) => Int(now.has_reached(at(now.get(cells.inputs[i]))))
-    :is_after(anchor) => Int(now.is_after(at(anchor)))
-    :since(anchor, unit, rounding) => now.since(at(anchor), unit * 1us, rounding)
-    :until(anchor, unit, rounding) => now.until(at(anchor), unit * 1us, rounding)
+    :has_reached(i) => Int(now.has_reached(moment_of(now.get(cells.inputs[i]))))
+    :is_after(anchor) => Int(now.is_after(moment_of(anchor)))
+    :since(anchor, unit, rounding) => now.since(moment_of(anchor), unit * 1us, rounding)
+    :until(anchor, unit, rounding) => now.until(moment_of(anchor), unit * 1us, rounding)
     :is_in(anchor, length, period) => {
-      Int(now.is_in(Window { start: at(anchor), length: length * 1us, period: period * 1us }))
+      Int(now.is_in(Window {
+        start: moment_of(anchor),
+        length: length * 1us,
+        period: period * 1us,
+      }))
     }
     :is_first_hour => {
       hours = Hours { days: [:thursday], opens: on_the_hour(0), closes: on_the_hour(1) }
@@ -131,11 +135,11 @@ fn compute(edit now: Reader, term: Term, cells: Cells) -> Int {
     }
     :working_since(i, anchor, unit, rounding) => {
       desk = calendar(now.get(cells.inputs[i]))
-      now.working_since(desk, Zone.new_utc(), at(anchor), unit * 1us, rounding)
+      now.working_since(desk, Zone.new_utc(), moment_of(anchor), unit * 1us, rounding)
     }
     :working_until(i, anchor, unit, rounding) => {
       desk = calendar(now.get(cells.inputs[i]))
-      now.working_until(desk, Zone.new_utc(), at(anchor), unit * 1us, rounding)
+      now.working_until(desk, Zone.new_utc(), moment_of(anchor), unit * 1us, rounding)
     }
     :sum(a, b) => compute(edit now, a, cells) + compute(edit now, b, cells)
     :if_odd(test, a, b) => {
@@ -228,7 +232,7 @@ fn Model.expiry(self, position: Int, time: Int) -> Moment? {
   for later in times_from(time + 1) {
     var later_answers = List<Int>()
     _ = @evaluate(@terms[position], later, edit later_answers)
-    if later_answers != answers { return at(later) }
+    if later_answers != answers { return moment_of(later) }
   }
 
   none
@@ -252,7 +256,7 @@ type Pair {
 }
 
 fn Pair.new(edit rng: random.Rng) -> Pair {
-  var pair = Pair { graph: Graph.new(at(0)) }
+  var pair = Pair { graph: Graph.new(moment_of(0)) }
   for _ in 0..input_count { pair.add_input(0) }
   for _ in 0..value_count { pair.add_value(edit rng) }
   pair
@@ -320,7 +324,7 @@ fn Pair.refresh(edit self, time: Int) {
     if @model.value(position, time) is none { @unwatch(position) }
   }
 
-  update = @graph.refresh(at(time))
+  update = @graph.refresh(moment_of(time))
   @time = time
   expect update.changed.keys().is_sorted()
   for position, cell in @cells.values {
@@ -339,7 +343,7 @@ fn Pair.refresh(edit self, time: Int) {
     @shown[position] = fresh
     if not @watched.has(position) { continue }
     for later in times_from(time) {
-      if update.wake is some(wake) and at(later) >= wake { break }
+      if update.wake is some(wake) and moment_of(later) >= wake { break }
       expect @model.value(position, later) == fresh
     }
   }

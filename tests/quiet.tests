@@ -1,16 +1,11 @@
 // Quiet values are reported by each refresh, and never wake the program.
 
 import expiry { Derived, Graph, Id, Input, Reader }
-import time
+import ./computations { minutes_since }
 import ./panics { panic_of }
+import ./samples { friday }
 
-// Takes a text such as "12:00:00".
-fn at(text: Str) -> Moment {
-  time.parse("2027-01-15T{text}Z") else panic("it isn't a time")
-}
-
-fn age(edit now: Reader, start: Input<Moment>) -> Int { now.since(now.get(start), 1m) }
-fn is_due(edit now: Reader) -> Bool { now.has_reached(at("12:05:00")) }
+fn is_due(edit now: Reader) -> Bool { now.has_reached(friday("12:05:00")) }
 
 // Two quiet ages and a watched flag, made in that order.
 type Board {
@@ -22,10 +17,10 @@ type Board {
 }
 
 fn Board.new() -> Board {
-  var graph = Graph.new(at("12:00:00"))
-  a_start = graph.input(at("11:58:10"))
-  a = graph.helper(age(_, a_start))
-  b = graph.derive(age(_, graph.input(at("11:58:40"))))
+  var graph = Graph.new(friday("12:00:00"))
+  a_start = graph.input(friday("11:58:10"))
+  a = graph.helper(minutes_since(_, a_start))
+  b = graph.derive(minutes_since(_, graph.input(friday("11:58:40"))))
   flag = graph.derive(is_due)
 
   // The order in which they're made quiet doesn't matter, and nor does what they were before.
@@ -34,7 +29,7 @@ fn Board.new() -> Board {
   Board { graph, a_start, a, b, flag }
 }
 
-fn Board.at_noon() -> Board {
+fn Board.refreshed() -> Board {
   var board = Board.new()
   _ = board.refresh("12:00:00")
   board
@@ -42,7 +37,7 @@ fn Board.at_noon() -> Board {
 
 // Returns what's reported, in order, and then the wake time.
 fn Board.refresh(edit self, now: Str) -> (Text, Moment?) {
-  update = @graph.refresh(at(now))
+  update = @graph.refresh(friday(now))
   (update.changed.keys().map(id => @describe(id)).join(" "), update.wake)
 }
 
@@ -54,82 +49,82 @@ fn Board.describe(edit self, id: Id) -> Text {
 
 test "quiet values are reported, and have expiries of their own, but don't set the wake time" {
   var board = Board.new()
-  expect board.refresh("12:00:00") == ("A=1 B=1 flag=false", at("12:05:00"))
-  expect board.graph.expiry(board.a) == at("12:00:10")
+  expect board.refresh("12:00:00") == ("A=1 B=1 flag=false", friday("12:05:00"))
+  expect board.graph.expiry(board.a) == friday("12:00:10")
 }
 
 test "quiet values are reported as they change, whichever way the clock moves" {
-  var board = Board.at_noon()
-  expect board.refresh("12:00:20") == ("A=2", at("12:05:00"))
+  var board = Board.refreshed()
+  expect board.refresh("12:00:20") == ("A=2", friday("12:05:00"))
   expect board.refresh("12:05:00") == ("A=6 B=6 flag=true", none)
-  expect board.refresh("12:00:20") == ("A=2 B=1 flag=false", at("12:05:00"))
+  expect board.refresh("12:00:20") == ("A=2 B=1 flag=false", friday("12:05:00"))
 }
 
 test "going from quiet to watched and back moves the wake time, and isn't a change" {
-  var board = Board.at_noon()
+  var board = Board.refreshed()
   board.graph.watch(board.b)
-  expect board.refresh("12:00:00") == ("", at("12:00:40"))
+  expect board.refresh("12:00:00") == ("", friday("12:00:40"))
 
   for _ in 0..2 { board.graph.make_quiet(board.b) }
-  expect board.refresh("12:00:00") == ("", at("12:05:00"))
+  expect board.refresh("12:00:00") == ("", friday("12:05:00"))
 }
 
 test "going from quiet to watched and back doesn't lose a change" {
-  var board = Board.at_noon()
-  board.graph.set(board.a_start, at("11:50:00"))
+  var board = Board.refreshed()
+  board.graph.set(board.a_start, friday("11:50:00"))
   board.graph.watch(board.a)
   board.graph.watch(board.b)
-  expect board.refresh("12:00:40") == ("A=10 B=2", at("12:01:00"))
+  expect board.refresh("12:00:40") == ("A=10 B=2", friday("12:01:00"))
 
-  board.graph.set(board.a_start, at("11:40:00"))
+  board.graph.set(board.a_start, friday("11:40:00"))
   board.graph.make_quiet(board.a)
   board.graph.make_quiet(board.b)
-  expect board.refresh("12:00:39") == ("A=20 B=1", at("12:05:00"))
+  expect board.refresh("12:00:39") == ("A=20 B=1", friday("12:05:00"))
 }
 
 test "a quiet value that's unwatched is a helper, and is reported once it's quiet again" {
-  var board = Board.at_noon()
+  var board = Board.refreshed()
   board.graph.unwatch(board.b)
-  expect board.refresh("12:00:50") == ("A=2", at("12:05:00"))
+  expect board.refresh("12:00:50") == ("A=2", friday("12:05:00"))
 
   board.graph.make_quiet(board.b)
-  expect board.refresh("12:00:50") == ("B=2", at("12:05:00"))
+  expect board.refresh("12:00:50") == ("B=2", friday("12:05:00"))
 }
 
 test "an edit reaches a quiet value, even if it's read before the refresh" {
-  var board = Board.at_noon()
-  board.graph.set(board.a_start, at("11:50:00"))
+  var board = Board.refreshed()
+  board.graph.set(board.a_start, friday("11:50:00"))
   if each(false, true) { expect board.graph.get(board.a) == 10 }
-  expect board.refresh("12:00:00") == ("A=10", at("12:05:00"))
+  expect board.refresh("12:00:00") == ("A=10", friday("12:05:00"))
 }
 
 test "200 quiet labels share one wakeup each minute" {
-  noon = at("12:00:00")
-  var graph = Graph.new(noon)
+  start = friday("12:00:00")
+  var graph = Graph.new(start)
   for i in 0..200 {
-    graph.make_quiet(graph.helper(age(_, graph.input(noon - 1s - i * 17s))))
+    graph.make_quiet(graph.helper(minutes_since(_, graph.input(start - 1s - i * 17s))))
   }
 
-  expect graph.refresh(noon).wake is none
+  expect graph.refresh(start).wake is none
 
-  _ = graph.derive(age(_, graph.input(noon)))
-  var update = graph.refresh(noon)
+  _ = graph.derive(minutes_since(_, graph.input(start)))
+  var update = graph.refresh(start)
   for minute in 1..=10 {
-    expect update.wake == noon + minute * 1m
-    update = graph.refresh(noon + minute * 1m)
+    expect update.wake == start + minute * 1m
+    update = graph.refresh(start + minute * 1m)
     expect update.changed.size == 201
   }
 }
 
 test "a quiet value that's removed isn't reported" {
-  var board = Board.at_noon()
+  var board = Board.refreshed()
   board.graph.remove(board.a)
-  expect board.refresh("12:00:50") == ("B=2", at("12:05:00"))
+  expect board.refresh("12:00:50") == ("B=2", friday("12:05:00"))
 }
 
 test "making a removed value quiet panics at once" {
   report = panic_of(() => {
-    var board = Board.at_noon()
+    var board = Board.refreshed()
     board.graph.remove(board.a)
     board.graph.make_quiet(board.a)
   })
@@ -139,7 +134,7 @@ test "making a removed value quiet panics at once" {
 
 test "making another graph's value quiet panics" {
   report = panic_of(() => {
-    var board = Board.at_noon(), other = Graph.new(at("12:00:00"), 1)
+    var board = Board.refreshed(), other = Graph.new(friday("12:00:00"), 1)
     board.graph.make_quiet(other.derive(is_due))
   })
 
@@ -151,13 +146,13 @@ fn age_if(edit now: Reader, is_shown: Input<Bool>, minutes: Derived<Int>) -> Int
 }
 
 test "a watched value wakes the program for a quiet one only while it reads it" {
-  var board = Board.at_noon()
+  var board = Board.refreshed()
   is_shown = board.graph.input(true)
   _ = board.graph.derive(age_if(_, is_shown, board.a))
-  expect board.refresh("12:00:00") == ("other", at("12:00:10"))
-  expect board.refresh("12:00:10") == ("A=2 other", at("12:01:10"))
+  expect board.refresh("12:00:00") == ("other", friday("12:00:10"))
+  expect board.refresh("12:00:10") == ("A=2 other", friday("12:01:10"))
 
   board.graph.set(is_shown, false)
-  expect board.refresh("12:00:10") == ("other", at("12:05:00"))
-  expect board.refresh("12:01:10") == ("A=3 B=2", at("12:05:00"))
+  expect board.refresh("12:00:10") == ("other", friday("12:05:00"))
+  expect board.refresh("12:01:10") == ("A=3 B=2", friday("12:05:00"))
 }

@@ -1,9 +1,27 @@
-// Calendars for tests, and short ways to write their times.
+// Times, zones and calendars that several files of tests use, and short ways to write them.
 
 import expiry { Calendar, Hours, Shift, SpecialDate, Weekday, weekdays }
 import time { Date, TimeOfDay }
 import tzdata
 import zone { Zone }
+
+// This is on Thursday 1 January 1970.
+pub const noon: Moment = Moment.epoch() + 12h
+
+// Takes a text such as "2027-03-25T10:30" or "2027-03-25T10:30:15".
+pub fn utc(text: Str) -> Moment {
+  time.parse("{text}:00Z") else time.parse("{text}Z") else panic("it isn't a time")
+}
+
+// Takes a time on Friday 26 March 2027 in UTC, such as "10:30" or "10:30:15".
+pub fn friday(time_of_day: Str) -> Moment { utc("2027-03-26T{time_of_day}") }
+
+pub fn named(name: Str) -> Zone { tzdata.load(name) else panic("it isn't a zone") }
+
+// Between them, these have a change of half an hour, one at midnight, and a day that was skipped.
+pub const odd_zones: List<Text> = [
+  "Europe/Berlin", "Australia/Lord_Howe", "America/Sao_Paulo", "Pacific/Apia",
+]
 
 pub const every_day: List<Weekday> = weekdays + [:saturday, :sunday]
 
@@ -27,11 +45,6 @@ pub fn special(date: Str, times: Str = "") -> SpecialDate {
     shifts: times.words().map(word => shift(word)),
   }
 }
-
-// Takes a text such as "2027-03-25T10:30".
-pub fn utc(text: Str) -> Moment { time.parse("{text}:00Z") else panic("it isn't a time") }
-
-pub fn named(name: Str) -> Zone { tzdata.load(name) else panic("it isn't a zone") }
 
 pub fn office() -> Calendar {
   Calendar {

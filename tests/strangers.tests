@@ -3,12 +3,11 @@
 import bytes { Anywhere, Bytes }
 import expiry { Cell, Derived, Graph, Input, Reader, Update }
 import json
+import ./computations { count_true, is_overdue }
 import ./panics { panic_of }
 
 const midnight: Moment = Moment.from_seconds(1_799_971_200)  // The start of 15 January 2027.
 const refusal = "the cell is from another graph"
-
-fn is_late(edit now: Reader, deadline: Input<Moment>) -> Bool { now.has_reached(now.get(deadline)) }
 
 // A graph with one deadline, and the Update of its refresh at 11:00.
 type Bill { graph: Graph, due: Input<Moment>, late: Derived<Bool>, update: Update }
@@ -16,7 +15,7 @@ type Bill { graph: Graph, due: Input<Moment>, late: Derived<Bool>, update: Updat
 fn Bill.new(take empty: Graph, deadline: Moment) -> Bill {
   var graph = empty
   due = graph.input(deadline)
-  late = graph.derive(is_late(_, due))
+  late = graph.derive(is_overdue(_, due))
   update = graph.refresh(midnight + 11h)
   Bill { graph, due, late, update }
 }
@@ -106,10 +105,6 @@ test "a graph doesn't take a cell that it has removed for a stranger" {
   })
 
   expect report == "the cell was removed"
-}
-
-fn count_true(edit now: Reader, flags: Input<List<Derived<Bool>>>) -> Int {
-  now.get(flags).count(flag => now.get(flag))
 }
 
 test "a graph's own cell can be kept in a list while the clock moves" {
