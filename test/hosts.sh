@@ -6,7 +6,7 @@ stet test tests/chains.tests --js
 stet test tests/chains.tests --wasm
 
 # Takes a host's name in README.md's table, and a command that runs tests/nesting.stet there.
-check() {
+check_safe_length() {
   host=$1
   shift
   length=$(sed -n "s/^| $host | \([0-9,]*\) |\$/\1/p" README.md | tr -d ,)
@@ -18,13 +18,13 @@ check() {
   done
 }
 
-check JavaScript stet run tests/nesting.stet --js --
-check Wasm stet run tests/nesting.stet --wasm --
-check Native stet run tests/nesting.stet --
+check_safe_length JavaScript stet run tests/nesting.stet --js --
+check_safe_length Wasm stet run tests/nesting.stet --wasm --
+check_safe_length Native stet run tests/nesting.stet --
 
 # Inlining changes how much stack each value takes.
 mkdir -p tmp
 stet build tests/nesting.stet -o tmp/nesting
 stet build tests/nesting.stet --js tmp/nesting_js
-check Native tmp/nesting
-check JavaScript node tmp/nesting_js/nesting.js
+check_safe_length Native tmp/nesting
+check_safe_length JavaScript node tmp/nesting_js/nesting.js

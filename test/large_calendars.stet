@@ -5,15 +5,12 @@ import expiry { Calendar, Graph, Hours, Input, Reader, Shift, SpecialDate, Weekd
 import time { Date, TimeOfDay }
 import tzdata
 import zone { Zone }
+import /tests/checks { check }
 
 const first_moment: Moment = Moment.from_ms(time.min_millis)
 const last_moment: Moment = Moment.from_ms(time.max_millis)
 const today: Moment = Moment.from_seconds(1_800_007_200)  // Friday 15 January 2027, at 10:00 UTC.
 const year = 365 * 24h
-
-fn check(is_right: Bool) {
-  if not is_right { panic("a large calendar gave a wrong answer") }
-}
 
 // Returns the best of three tries, since other scripts are running beside this one.
 fn time_of(work: fn()) -> Duration {

@@ -2,13 +2,10 @@
 // every value would make this take hours.
 
 import expiry { Derived, Graph, Input, Reader }
+import /tests/checks { check }
 
 const start: Moment = Moment.epoch()
 const count = 100_000
-
-fn check(is_right: Bool) {
-  if not is_right { panic("a large graph gave a wrong answer") }
-}
 
 fn timed(title: Str, work: fn()) {
   began = Clock.monotonic()
@@ -21,24 +18,51 @@ fn age(edit now: Reader, posted: Moment, noun: Input<Text>) -> Text {
   "{now.since(posted, 1m)} {now.get(noun)} ago"
 }
 
-// Each label turns over at its own moment, so a minute has one wakeup for each.
-fn run_labels() {
+type Kind = watched | quiet
+
+// Returns the wake time of a graph whose labels are all of this kind.
+fn Kind.wake(self, next_turn: Moment) -> Moment? {
+  if self is :watched { next_turn } else { none }
+}
+
+fn Kind.apply(self, edit graph: Graph, label: Derived<Text>) {
+  if self is :watched { graph.watch(label) } else { graph.make_quiet(label) }
+}
+
+// Each label turns over at its own moment, the last one first. So a minute has one wakeup for each
+// if they're watched, and none if they're quiet.
+fn run_labels(kind: Kind) {
   var graph = Graph.new(start), labels = List<Derived<Text>>()
   noun = graph.input("minutes")
-  timed("make and compute {count} labels", () => {
-    for i in 0..count { labels.push(graph.derive(age(_, start - i * 1us, noun))) }
-    check(graph.refresh(start).changed.size == count)
+  first_turn = start + 1m - (count - 1) * 1us
+  timed("make and compute {count} {kind} labels", () => {
+    for i in 0..count { labels.push(graph.helper(age(_, start - i * 1us, noun))) }
+    for label in labels { kind.apply(edit graph, label) }
+    update = graph.refresh(start)
+    check(update.changed.size == count and update.wake == kind.wake(first_turn))
   })
 
-  timed("wake for each in turn", () => {
+  timed("refresh as each expires", () => {
     var update = graph.refresh(start)
-    for label in reverse labels {
-      update = graph.refresh(update.wake else panic("a label always changes again"))
+    for i, label in reverse labels {
+      turn = start + 1m - i * 1us
+      check(update.wake == kind.wake(turn))
+      update = graph.refresh(turn)
       check(update.changed.size == 1 and update.has_changed(label))
     }
+
+    check(update.wake == kind.wake(first_turn + 1m))
   })
 
   timed("move the clock back", () => check(graph.refresh(start).changed.size == count))
+  timed("switch them to the other kind, and back", () => {
+    for next in [if kind is :watched { Kind.quiet } else { :watched }, kind] {
+      for label in labels { next.apply(edit graph, label) }
+      update = graph.refresh(start)
+      check(update.changed.is_empty() and update.wake == next.wake(first_turn))
+    }
+  })
+
   timed("edit an input that they all read", () => {
     graph.set(noun, "min")
     check(graph.refresh(start).changed.size == count and graph.get(labels[0]) == "0 min ago")
@@ -47,36 +71,6 @@ fn run_labels() {
   timed("remove them", () => {
     for label in labels { graph.remove(label) }
     check(graph.refresh(start).wake is none)
-  })
-}
-
-// The same labels have no wakeups of their own, until they're watched.
-fn run_quiet_labels() {
-  var graph = Graph.new(start), labels = List<Derived<Text>>()
-  noun = graph.input("minutes")
-  timed("make and compute {count} quiet labels", () => {
-    for i in 0..count { labels.push(graph.helper(age(_, start - i * 1us, noun))) }
-    for label in labels { graph.make_quiet(label) }
-    update = graph.refresh(start)
-    check(update.changed.size == count and update.wake is none)
-  })
-
-  timed("refresh as each expires", () => {
-    for i, label in reverse labels {
-      update = graph.refresh(start + 1m - i * 1us)
-      check(update.changed.size == 1 and update.has_changed(label) and update.wake is none)
-    }
-  })
-
-  timed("move the clock back", () => check(graph.refresh(start).changed.size == count))
-  timed("watch them, and make them quiet again", () => {
-    for label in labels { graph.watch(label) }
-    watched = graph.refresh(start)
-    check(watched.changed.is_empty() and watched.wake == start + 1m - (count - 1) * 1us)
-
-    for label in labels { graph.make_quiet(label) }
-    quiet = graph.refresh(start)
-    check(quiet.changed.is_empty() and quiet.wake is none)
   })
 }
 
@@ -127,8 +121,7 @@ fn run_table() {
 }
 
 fn main() {
-  run_labels()
-  run_quiet_labels()
+  for kind in Kind.all { run_labels(kind) }
   run_chain(count, is_watched: true)
   run_chain(count, is_watched: false)
   run_total()

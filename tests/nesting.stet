@@ -1,12 +1,15 @@
 // Runs a chain whose values nest, and panics if it overflows the stack or gives a wrong answer.
 // test/hosts.sh gives it the length that README.md calls safe. It runs just one chain, since
 // JavaScript needs less stack once it has warmed up.
+//
+// It isn't in test/ because it needs arguments, and the gate runs each program there with none.
 
 import bytes { Bytes }
 import expiry { Calendar, Derived, Graph, Hours, Input, Reader, Weekday }
 import random
 import time { TimeOfDay }
 import zone { Zone }
+import ./checks { check }
 
 const start: Moment = Moment.epoch()
 
@@ -69,10 +72,6 @@ fn add_chain(
   (_, last) = chain[length]
   graph.watch(last)
   last
-}
-
-fn check(is_right: Bool) {
-  if not is_right { panic("a chain gave a wrong answer") }
 }
 
 fn run_chain(length: Int, order: Order, kind: Kind) {
