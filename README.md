@@ -332,4 +332,4 @@ Each of these panics if it's false:
 - That what an earlier version saved still reads back.
 - That a correct program never panics or hangs, the order of the changed values, and the speed.
 
-tests/model.tests runs generated graphs beside a model that computes everything afresh, and compares each value, reported change and wake time. Those graphs use every kind of reading, move the clock both ways, add and remove cells, switch values among watched, quiet and helper, and have branches that panic if they're run. `is_open` and `today` are also compared with lib/zone's wall clock around clock changes, and so is every question about generated calendars, in working_time.tests. tests/help_desk.tests and tests/quiet.tests have worked examples, test/large_calendars.stet times the largest calendars, and test/readme.sh runs each example above whose output is shown, and times the large table. tests/strangers.tests tries each call with the cells of generated pairs of graphs. test/scale.stet runs graphs of 100,000 values, including a chain of helpers that each add one. test/hosts.sh runs a chain of each safe length on its host, made in four orders, and runs the chain of 10,000 in tests/chains.tests as JavaScript and Wasm. test/kept_types.sh keeps and edits generated values of each type for asking about the time. test/idle.stet checks that values which a call has no need of don't slow it down.
+tests/model.tests runs generated graphs beside a model that computes everything afresh, and compares each value, reported change and wake time. Those graphs use every kind of reading, move the clock both ways, add and remove cells, switch values among watched, quiet and helper, and have branches that panic if they're run. `is_open` and `today` are also compared with lib/zone's wall clock around clock changes, and so is every question about generated calendars, in working_time.tests. tests/calendars.tests and tests/quiet.tests have worked examples, test/large_calendars.stet times the largest calendars, and test/readme.sh runs each example above whose output is shown, and times the large table. tests/strangers.tests tries each call with the cells of generated pairs of graphs. test/scale.stet runs graphs of 100,000 values, including a chain of helpers that each add one. test/hosts.sh runs a chain of each safe length on its host, made in four orders, and runs the chain of 10,000 in tests/chains.tests as JavaScript and Wasm. test/kept_types.sh keeps and edits generated values of each type for asking about the time. test/idle.stet checks that values which a call has no need of don't slow it down.

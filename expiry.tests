@@ -1,6 +1,9 @@
+// The Graph's calls: reading, editing, refreshing and removing. Larger subjects, such as quiet
+// values and cells from other graphs, have files of their own in tests/.
+
 import time { TimeOfDay }
 import zone { Zone }
-import ./tests/computations { count_true, is_overdue }
+import ./tests/computations { count_true, is_overdue, minutes_left }
 import ./tests/panics { panic_of }
 import ./tests/samples { noon }
 
@@ -185,10 +188,6 @@ test "a label wakes each minute while it shows minutes, and then each hour" {
   expect graph.refresh(noon + 1m).wake == noon + 2m and graph.get(label) == "1m"
 }
 
-fn minutes_left(edit now: Reader, end: Moment) -> Int {
-  if now.has_reached(end) { 0 } else { now.until(end, 1m) }
-}
-
 test "a countdown wakes once for each number, and then no more" {
   var graph = Graph.new(noon), shown = List<Int>(), next = some(noon)
   countdown = graph.derive(minutes_left(_, noon + 150s))
@@ -340,28 +339,6 @@ test "setting a removed input panics" {
   })
 
   expect report.contains("the cell was removed")
-}
-
-test "an input from another graph can't overwrite a derived value that has its id" {
-  has_run = each(true, false)
-  report = panic_of(() => {
-    var graph = Graph.new(noon), other = Graph.new(noon)
-    _ = graph.derive(minutes_left(_, noon))
-    if has_run { graph.refresh(noon) }
-    graph.set(other.input(0), 5)
-  })
-
-  expect report.contains("a derived value can't be set")
-}
-
-test "an edit is reported even for an input that was watched by another graph's cell" {
-  var graph = Graph.new(noon), other = Graph.new(noon)
-  number = graph.input(1)
-  mixed_up = other.helper(minutes_left(_, noon))
-  graph.watch(mixed_up)
-  graph.refresh(noon)
-  graph.set(number, 2)
-  expect graph.refresh(noon).has_changed(mixed_up) and graph.get(mixed_up) == 2
 }
 
 fn any_true(edit now: Reader, flags: Input<List<Derived<Bool>>>) -> Bool {

@@ -13,3 +13,7 @@ pub fn minutes_since(edit now: Reader, start: Input<Moment>) -> Int {
 pub fn count_true(edit now: Reader, flags: Input<List<Derived<Bool>>>) -> Int {
   now.get(flags).count(flag => now.get(flag))
 }
+
+pub fn minutes_left(edit now: Reader, end: Moment) -> Int {
+  if now.has_reached(end) { 0 } else { now.until(end, 1m) }
+}

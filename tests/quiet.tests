@@ -132,15 +132,6 @@ test "making a removed value quiet panics at once" {
   expect report == ""  // A broken `require` has no message.
 }
 
-test "making another graph's value quiet panics" {
-  report = panic_of(() => {
-    var board = Board.refreshed(), other = Graph.new(friday("12:00:00"), 1)
-    board.graph.make_quiet(other.derive(is_due))
-  })
-
-  expect report == "the cell is from another graph"
-}
-
 fn age_if(edit now: Reader, is_shown: Input<Bool>, minutes: Derived<Int>) -> Int? {
   if now.get(is_shown) { now.get(minutes) } else { none }
 }

@@ -1,9 +1,10 @@
-// A stranger is a cell that was made by a graph with another time or another number.
+// Cells from other graphs. A stranger is a cell that was made by a graph with another time or
+// another number. A twin is a graph with the same of both, whose cells aren't told apart.
 
 import bytes { Anywhere, Bytes }
 import expiry { Cell, Derived, Graph, Input, Reader, Update }
 import json
-import ./computations { count_true, is_overdue }
+import ./computations { count_true, is_overdue, minutes_left }
 import ./panics { panic_of }
 
 const midnight: Moment = Moment.from_seconds(1_799_971_200)  // The start of 15 January 2027.
@@ -142,21 +143,6 @@ test "a number, or a microsecond, tells two graphs apart" {
   expect report == refusal
 }
 
-test "graphs with the same time and number can't be told apart" {
-  rent = Bill.new(Graph.new(midnight + 9h), midnight + 10h)
-  var tax = Bill.new(Graph.new(midnight + 9h, 0), midnight + 17h)
-  expect tax.graph.has(rent.due) and tax.graph.get(rent.due) == midnight + 17h
-}
-
-test "such a graph still refuses a cell whose id it has never given out" {
-  report = panic_of(() => {
-    var (rent, empty) = (Bill.new(Graph.new(midnight), midnight), Graph.new(midnight))
-    _ = empty.get(rent.due)
-  })
-
-  expect report == refusal
-}
-
 // Where a cell has been since it was made.
 type Place = hand | own_graph | other_graph | json
 
@@ -208,4 +194,43 @@ test "a cell is refused by just the graphs that are told apart from its own" (
 
     expect report == if is_own or is_same { "no panic" } else { refusal }
   }
+}
+
+// Twins.
+
+test "graphs with the same time and number can't be told apart" {
+  rent = Bill.new(Graph.new(midnight + 9h), midnight + 10h)
+  var tax = Bill.new(Graph.new(midnight + 9h, 0), midnight + 17h)
+  expect tax.graph.has(rent.due) and tax.graph.get(rent.due) == midnight + 17h
+}
+
+test "such a graph still refuses a cell whose id it has never given out" {
+  report = panic_of(() => {
+    var (rent, empty) = (Bill.new(Graph.new(midnight), midnight), Graph.new(midnight))
+    _ = empty.get(rent.due)
+  })
+
+  expect report == refusal
+}
+
+test "an input from another graph can't overwrite a derived value that has its id" {
+  has_run = each(true, false)
+  report = panic_of(() => {
+    var graph = Graph.new(midnight), other = Graph.new(midnight)
+    _ = graph.derive(minutes_left(_, midnight))
+    if has_run { graph.refresh(midnight) }
+    graph.set(other.input(0), 5)
+  })
+
+  expect report.contains("a derived value can't be set")
+}
+
+test "an edit is reported even for an input that was watched by another graph's cell" {
+  var graph = Graph.new(midnight), other = Graph.new(midnight)
+  number = graph.input(1)
+  mixed_up = other.helper(minutes_left(_, midnight))
+  graph.watch(mixed_up)
+  graph.refresh(midnight)
+  graph.set(number, 2)
+  expect graph.refresh(midnight).has_changed(mixed_up) and graph.get(mixed_up) == 2
 }

@@ -1,4 +1,5 @@
-// A help desk in Berlin in 2027, when the clocks go forward on 28 March and back on 31 October.
+// Questions about calendars. Most are of a help desk in Berlin in 2027, when the clocks go forward
+// on 28 March and back on 31 October.
 
 import expiry { Calendar, Derived, Graph, Input, Reader, Rounding }
 import zone { Zone }
@@ -213,7 +214,7 @@ fn deadline(edit now: Reader, desk: Input<Calendar>) -> Moment? {
   now.get(desk).deadline(berlin(), raised(), 8h)
 }
 
-fn minutes_left(edit now: Reader, desk: Input<Calendar>, due: Derived<Moment?>) -> Int? {
+fn minutes_until_due(edit now: Reader, desk: Input<Calendar>, due: Derived<Moment?>) -> Int? {
   now.working_until(now.get(desk), berlin(), try now.get(due), 1m)
 }
 
@@ -224,7 +225,7 @@ test "a holiday that's added changes just the answers that it reaches" {
   open = graph.derive(is_desk_open(_, desk))
   change = graph.derive(desk_change(_, desk))
   due = graph.derive(deadline(_, desk))
-  minutes = graph.derive(minutes_left(_, desk, due))
+  minutes = graph.derive(minutes_until_due(_, desk, due))
   expect graph.refresh(now).wake == local("03-30T09:00")
 
   calendar.special_dates.push(special("2027-03-30"))
