@@ -3,9 +3,9 @@
 
 import time { TimeOfDay }
 import zone { Zone }
-import ./tests/computations { count_true, is_overdue, minutes_left }
+import ./tests/computations { count_true, is_overdue, minutes_left, minutes_since }
 import ./tests/panics { panic_of }
-import ./tests/samples { noon }
+import ./tests/samples { friday, noon, utc }
 
 fn status(edit now: Reader, is_done: Input<Bool>, overdue: Derived<Bool>) -> Text {
   if now.get(is_done) { "done" } else if now.get(overdue) { "overdue" } else { "open" }
@@ -107,6 +107,26 @@ test "an edit counts even if == can't see it" {
 
   graph.set(names, Set<Text>.of(["bo", "ann"]))
   expect graph.get(line) == "bo ann"
+}
+
+fn listed_keys(edit now: Reader, scores: Input<Map<Text, Int>>) -> Text {
+  now.get(scores).keys().join(" ")
+}
+
+test "reordering a Map is an edit, and setting it again in that order isn't" {
+  now = friday("12:00")
+  var graph = Graph.new(now)
+  scores = graph.input(Map<Text, Int>.of_pairs([("ann", 1), ("bo", 2)]))
+  label = graph.derive(listed_keys(_, scores))
+  graph.refresh(now)
+  expect graph.get(label) == "ann bo"
+
+  reordered = Map<Text, Int>.of_pairs([("bo", 2), ("ann", 1)])
+  graph.set(scores, reordered)
+  expect graph.refresh(now).changed.keys() == [label.id] and graph.get(label) == "bo ann"
+
+  graph.set(scores, reordered)
+  expect graph.refresh(now).changed.is_empty()
 }
 
 test "a refresh reports what changed, and the next moment to wake" {
@@ -261,6 +281,16 @@ test "the date goes back when the clock goes back over midnight" {
   expect graph.refresh(noon + 17h - 1us).wake == noon + 17h and graph.get(date) == "1970-01-01"
 }
 
+test "the date stops at the ends of the years 0 to 9999" {
+  var graph = Graph.new(friday("12:00"))
+  date = graph.derive(date_in(_, Zone.new_utc()))
+  graph.refresh(utc("9999-12-31T12:00") + 48h)
+  expect graph.get(date) == "9999-12-31"
+
+  graph.refresh(utc("0000-01-01T12:00") - 48h)
+  expect graph.get(date) == "0000-01-01"
+}
+
 fn is_down(edit now: Reader, maintenance: Input<Window>) -> Bool { now.is_in(now.get(maintenance)) }
 
 test "a window can be edited" {
@@ -304,6 +334,26 @@ test "a value that's removed before its first refresh is never reported" {
   var graph = Graph.new(noon)
   graph.remove(graph.derive(is_overdue(_, graph.input(noon + 1h))))
   expect graph.refresh(noon) == Update { changed: Set(), wake: none }
+}
+
+test "unwatching a removed value does nothing more, and asking for its expiry panics" {
+  now = friday("12:00")
+  var graph = Graph.new(now)
+  minutes = graph.derive(minutes_since(_, graph.input(now)))
+  graph.remove(minutes)
+  graph.unwatch(minutes)
+  expect graph.refresh(now) == Update { changed: Set(), wake: none }
+
+  report = panic_of(() => {
+    var again = Graph.new(now)
+    removed = again.derive(minutes_since(_, again.input(now)))
+    again.remove(removed)
+    again.unwatch(removed)
+    again.refresh(now)
+    _ = again.expiry(removed)
+  })
+
+  expect report == "the cell was removed"
 }
 
 test "a value that still reads a removed cell panics, and doesn't keep its old answer" {

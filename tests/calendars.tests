@@ -1,11 +1,12 @@
 // Questions about calendars. Most are of a help desk in Berlin in 2027, when the clocks go forward
 // on 28 March and back on 31 October.
 
-import expiry { Calendar, Derived, Graph, Input, Reader, Rounding }
+import expiry { Calendar, Derived, Graph, Input, Reader, Rounding, Update }
 import zone { Zone }
 import ./panics { panic_of }
 import ./samples {
-  always_open, early_sundays, named, never_open, night_shift, office, overlapping, special, utc,
+  always_open, early_sundays, friday, named, never_open, night_shift, nine_to_five, office,
+  overlapping, special, utc,
 }
 
 fn berlin() -> Zone { named("Europe/Berlin") }
@@ -129,6 +130,27 @@ test "neither midnight nor a join between hours is a change" {
   expect sign_at(never_open(), now) == (false, none)
 }
 
+fn never_shuts_by_hours(edit now: Reader) -> Bool {
+  now.is_open(always_open().weekly, Zone.new_utc())
+}
+
+fn never_shuts_by_calendar(edit now: Reader) -> Bool {
+  now.is_working(always_open(), Zone.new_utc())
+}
+
+test "a shop that never closes wakes each midnight for `is_open`, and never for `is_working`" {
+  now = friday("12:00")
+  var graph = Graph.new(now)
+  sign = graph.derive(never_shuts_by_hours)
+  expect graph.refresh(now).wake == utc("2027-03-27T00:00") and graph.get(sign)
+  expect graph.refresh(utc("2027-03-27T00:00"))
+    == Update { changed: Set(), wake: utc("2027-03-28T00:00") }
+
+  var other = Graph.new(now)
+  other_sign = other.derive(never_shuts_by_calendar)
+  expect other.refresh(now).wake is none and other.get(other_sign)
+}
+
 test "hours that the clocks skip neither open nor close" {
   skipped = Calendar { weekly: [], special_dates: [special("2027-03-28", "02:00-03:00")] }
   expect sign_at(skipped, raised()) == (false, none)
@@ -185,6 +207,24 @@ test "a countdown of working time stands still too, and goes on below zero" {
   expect minutes.show("03-25T12:00") == (390, local("03-30T09:01"))
   expect minutes.show("03-30T15:30") == (0, local("03-30T15:31"))
   expect minutes.show("03-31T10:00") == (-150, local("03-31T10:01"))
+}
+
+fn hours_until_monday(edit now: Reader, rounding: Rounding) -> Int {
+  now.working_until(nine_to_five(), Zone.new_utc(), utc("2027-03-29T11:00"), 1h, rounding)
+}
+
+// Returns the count and the wake time, when 2 hours and 20 minutes are left.
+fn countdown_on_friday(rounding: Rounding) -> (Int, Moment?) {
+  var graph = Graph.new(friday("16:40"))
+  label = graph.derive(hours_until_monday(_, rounding))
+  wake = graph.refresh(friday("16:40")).wake
+  (graph.get(label), wake)
+}
+
+test "a countdown's rounding decides whether it turns before the weekend or after" {
+  expect countdown_on_friday(:up) == (3, friday("17:00"))
+  expect countdown_on_friday(:down) == (2, utc("2027-03-29T09:00") + 1us)
+  expect countdown_on_friday(:nearest) == (2, utc("2027-03-29T09:30") + 1us)
 }
 
 fn seconds_never_worked(edit now: Reader, start: Moment) -> Int {

@@ -1,9 +1,10 @@
 // Quiet values are reported by each refresh, and never wake the program.
 
-import expiry { Derived, Graph, Id, Input, Reader }
+import expiry { Derived, Graph, Id, Input, Reader, Update }
+import zone { Zone }
 import ./computations { minutes_since }
 import ./panics { panic_of }
-import ./samples { friday }
+import ./samples { friday, nine_to_five, utc }
 
 fn is_due(edit now: Reader) -> Bool { now.has_reached(friday("12:05:00")) }
 
@@ -146,4 +147,45 @@ test "a watched value wakes the program for a quiet one only while it reads it" 
   board.graph.set(is_shown, false)
   expect board.refresh("12:00:10") == ("other", friday("12:05:00"))
   expect board.refresh("12:01:10") == ("A=3 B=2", friday("12:05:00"))
+}
+
+fn is_lit(edit now: Reader) -> Bool {
+  now.has_reached(friday("12:01")) and now.is_before(friday("12:02"))
+}
+
+test "a quiet light that goes on and off between two refreshes isn't reported" {
+  var graph = Graph.new(friday("12:00"))
+  light = graph.helper(is_lit)
+  graph.make_quiet(light)
+  reported = Update { changed: Set.of([light.id]), wake: none }
+  expect graph.refresh(friday("12:00")) == reported and not graph.get(light)
+  expect graph.refresh(friday("12:03")) == Update { changed: Set(), wake: none }
+  expect graph.refresh(friday("12:01:30")) == reported and graph.get(light)
+}
+
+fn minutes_worked(edit now: Reader, start: Moment) -> Int {
+  now.working_since(nine_to_five(), Zone.new_utc(), start, 1m)
+}
+
+fn is_office_open(edit now: Reader) -> Bool { now.is_working(nine_to_five(), Zone.new_utc()) }
+
+test "a quiet age in working minutes follows a ticker and a sign over the weekend" {
+  var now = friday("16:59:00"), graph = Graph.new(now)
+  age = graph.helper(minutes_worked(_, friday("16:00:10")))
+  graph.make_quiet(age)
+  ticker = graph.derive(minutes_worked(_, friday("16:00:30")))
+  sign = graph.derive(is_office_open)
+  rows: List<(Moment, List<Id>, Int, Bool)> = [
+    (friday("16:59:00"), [age.id, ticker.id, sign.id], 58, true),
+    (friday("16:59:30"), [age.id, ticker.id], 59, true),
+    (friday("17:00:00"), [sign.id], 59, false),
+    (utc("2027-03-29T09:00:00"), [sign.id], 59, true),
+    (utc("2027-03-29T09:00:30"), [age.id, ticker.id], 60, true),
+  ]
+
+  for row in rows {
+    update = graph.refresh(now)
+    expect (now, update.changed.keys(), graph.get(age), graph.get(sign)) == row
+    now = try update.wake
+  }
 }

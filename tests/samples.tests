@@ -46,9 +46,11 @@ pub fn special(date: Str, times: Str = "") -> SpecialDate {
   }
 }
 
+pub fn nine_to_five() -> Calendar { Calendar { weekly: [hours(weekdays, "09:00-17:00")] } }
+
 pub fn office() -> Calendar {
   Calendar {
-    weekly: [hours(weekdays, "09:00-17:00")],
+    ..nine_to_five(),
     special_dates: [
       special("2027-03-25", "09:00-12:00"),
       special("2027-03-26"),
