@@ -26,14 +26,15 @@ pub data Calendar { weekly: List<Hours>, special_dates: List<SpecialDate> = [] }
 Calendar is Bytes
 
 // The spec functions define what the claims mean. Dates are numbered from the start of 1970, and
-// times are in microseconds.
-const day = 86_400_000_000
+// times are in microseconds. They have their own `day_micros`, so that a slip in workdays.stet's
+// can't change both them and the code that they check.
+const day_micros = 86_400_000_000
 
 // Whether a shift is open at some time after the midnight that began its date.
 pub spec fn Shift.covers(self, elapsed: Int) -> Bool {
   opens = @opens.ms_since_midnight() * 1000
   closes = @closes.ms_since_midnight() * 1000
-  opens <= elapsed < if opens < closes { closes } else { closes + day }
+  opens <= elapsed < if opens < closes { closes } else { closes + day_micros }
 }
 
 // Whether any weekly hours that open on a day of the week, which is 0 for Monday, cover a time.
@@ -62,8 +63,8 @@ pub spec fn Calendar.covers(self, date: Int, elapsed: Int) -> Bool {
 pub spec fn Calendar.is_open_on(self, wall: Int) -> Bool {
   opaque
 
-  (date, elapsed) = (wall.floor_div(day), wall.floor_mod(day))
-  @covers(date, elapsed) or @covers(date - 1, elapsed + day)
+  (date, elapsed) = (wall.floor_div(day_micros), wall.floor_mod(day_micros))
+  @covers(date, elapsed) or @covers(date - 1, elapsed + day_micros)
 }
 
 pub spec fn Calendar.is_open_at(self, place: Zone, at: Moment) -> Bool {
@@ -98,6 +99,9 @@ pub spec fn Calendar.changes_next(self, place: Zone, now: Moment, change: Moment
   }
 }
 
+// `changes_next` allows just one answer, so two calls of `next_change` that both meet it agree, as
+// `no_answer_goes_stale` says they do. Nothing calls this, since its `about` line has the prover
+// apply it wherever a proof has two such answers.
 proof fn one_change_is_next(calendar: Calendar, place: Zone, now: Moment, a: Moment?, b: Moment?) {
   require calendar.changes_next(place, now, a) and calendar.changes_next(place, now, b)
 

@@ -30,8 +30,10 @@ pub spec fn wall_clock(at: Moment, place: Zone) -> Int {
   at.micros() + place.offset_at(at).seconds * 1_000_000
 }
 
-// Whether a moment is in the years 0 to 9999, beyond which lib/zone says nothing of its dates.
-pub spec fn is_in_calendar(at: Moment) -> Bool { time.min_millis <= at.ms() <= time.max_millis }
+// Beyond these years, lib/zone says nothing of its dates.
+pub spec fn is_in_years_0_to_9999(at: Moment) -> Bool {
+  time.min_millis <= at.ms() <= time.max_millis
+}
 
 // Whether a wall clock is within the hours that open on one weekday.
 pub spec fn Hours.are_open_from(self, weekday: Weekday, wall: Int) -> Bool {
@@ -46,7 +48,8 @@ pub spec fn Hours.are_open_from(self, weekday: Weekday, wall: Int) -> Bool {
   }
 }
 
-pub spec fn is_open_at(at: Moment, schedule: [Hours], place: Zone) -> Bool {
+// Whether a zone's wall clock is within any of the hours at a moment. It defines `is_open`.
+pub spec fn is_within_hours(at: Moment, schedule: [Hours], place: Zone) -> Bool {
   any hours in schedule {
     any weekday in hours.days { hours.are_open_from(weekday, wall_clock(at, place)) }
   }
@@ -55,7 +58,7 @@ pub spec fn is_open_at(at: Moment, schedule: [Hours], place: Zone) -> Bool {
 pub fn today(now: Moment, place: Zone) -> Reading<Date> {
   claim result.span.has(now) and result.answer == place.to_local(now).date
   claim every at: Moment {
-    if result.span.has(at) and is_in_calendar(at) and is_in_calendar(now) {
+    if result.span.has(at) and is_in_years_0_to_9999(at) and is_in_years_0_to_9999(now) {
       result.answer == place.to_local(at).date
     }
   }
@@ -68,7 +71,7 @@ pub fn today(now: Moment, place: Zone) -> Reading<Date> {
 pub fn is_open(now: Moment, schedule: [Hours], place: Zone) -> Reading<Bool> {
   claim result.span.has(now)
   claim every at: Moment {
-    if result.span.has(at) { result.answer == is_open_at(at, schedule, place) }
+    if result.span.has(at) { result.answer == is_within_hours(at, schedule, place) }
   }
 
   offset = offset_at(now, place)

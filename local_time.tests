@@ -96,7 +96,7 @@ fn is_steady(now: Moment, place: Zone) -> Bool {
     and moments_in(offset.span).all(at => offset_at(at, place).answer == offset.answer)
 }
 
-test "readings hold at the ends of the calendar, and beyond" {
+test "readings hold at the ends of the years 0 to 9999, and beyond" {
   place =
     try zone.parse_posix(each("CET-1CEST,M3.5.0,M10.5.0/3", "AEST-10AEDT,M10.1.0,M4.1.0/3", "EST5"))
   for edge in [earliest, utc("0000-01-01T00:00"), utc("9999-12-31T23:59") + 1m, latest] {

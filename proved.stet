@@ -7,7 +7,7 @@ import ./expiry {
   Calendar, Cell, Derived, Graph, Hours, Id, Input, Reader, Rounding, Shift, SpecialDate, Weekday,
   Window,
 }
-import ./local_time { is_in_calendar, is_open_at }
+import ./local_time { is_in_years_0_to_9999, is_within_hours }
 import ./reader { time_of, would_keep }
 import ./working_time { work_fits_in }
 
@@ -142,7 +142,7 @@ pub proof fn a_deadline_is_fair(calendar: Calendar, place: Zone, start: Moment, 
 // Moving weekly hours into a calendar doesn't change when they're open.
 pub proof fn weekly_hours_mean_the_same(calendar: Calendar, place: Zone, at: Moment) {
   require calendar.special_dates.is_empty()
-  claim calendar.is_open_at(place, at) == is_open_at(at, calendar.weekly, place)
+  claim calendar.is_open_at(place, at) == is_within_hours(at, calendar.weekly, place)
 }
 
 // All that a computation can ask. test/methods.sh fails unless `ask` calls each of the Reader's
@@ -196,8 +196,8 @@ pub fn no_answer_goes_stale(
   kept = ask(edit first, question)
   fresh = ask(edit again, question)
 
-  // lib/zone says nothing of its dates beyond the calendar.
-  spec is_covered =
-    question is not :today(_) or (is_in_calendar(time_of(first)) and is_in_calendar(time_of(again)))
+  // lib/zone says nothing of its dates beyond the years 0 to 9999.
+  spec is_covered = question is not :today(_)
+    or (is_in_years_0_to_9999(time_of(first)) and is_in_years_0_to_9999(time_of(again)))
   proof_only(kept == fresh or not would_keep(first, again) or not is_covered)
 }

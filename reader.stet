@@ -10,7 +10,7 @@ import ./calendars { Calendar }
 import ./cells { Cell, Id, Origin }
 import ./comparisons
 import ./intervals { Rounding, rounds_to }
-import ./local_time { Hours, is_in_calendar, is_open_at }
+import ./local_time { Hours, is_in_years_0_to_9999, is_within_hours }
 import ./nodes { Formula, Nodes, Trace, follows_through, still_follows, still_holds }
 import ./roster { Roster }
 import ./span { Reading }
@@ -161,7 +161,7 @@ pub fn Reader.is_in(edit self, window: Window) -> Bool {
 // Whether the wall clock in `place` is within any of the hours.
 pub fn Reader.is_open(edit self, schedule: [Hours], place: Zone) -> Bool {
   claim every time: Moment {
-    if time == @time or @run.span.has(time) { result == is_open_at(time, schedule, place) }
+    if time == @time or @run.span.has(time) { result == is_within_hours(time, schedule, place) }
   }
 
   @record(local_time.is_open(@time, schedule, place))
@@ -171,7 +171,7 @@ pub fn Reader.is_open(edit self, schedule: [Hours], place: Zone) -> Bool {
 pub fn Reader.today(edit self, place: Zone) -> Date {
   claim result == place.to_local(@time).date
   claim every time: Moment {
-    if @run.span.has(time) and is_in_calendar(time) and is_in_calendar(@time) {
+    if @run.span.has(time) and is_in_years_0_to_9999(time) and is_in_years_0_to_9999(@time) {
       result == place.to_local(time).date
     }
   }

@@ -1,13 +1,16 @@
 // A calendar with running totals, so that counting its open time on a wall clock is as quick for
 // ten thousand years as for a day. It knows nothing of time zones. Days are numbered from the start
 // of 1970, and a wall clock's times are in microseconds since then.
+//
+// `running_total` computes the answer, from `open_before` and `open_before_date`. The spec function
+// `slow_count`, at the end, defines what it has to be.
 
 part proofs/roster
 
 import time { DayNumber }
 import ./calendars { Calendar, Shift, covers_weekly, find_date }
 import ./local_time { Hours, Weekday }
-import ./workdays { Elapsed, Workday, day, open_until_counts }
+import ./workdays { Elapsed, Workday, day_micros, open_until_counts }
 
 // These have room for what any zone's wall clock shows at any Moment.
 const wall_limit = 1 << 60
@@ -16,7 +19,7 @@ const date_limit = 1 << 24
 pub type Wall = Int where -wall_limit <= it <= wall_limit
 type DateNumber = Int where -date_limit <= it <= date_limit
 
-type WeekTotal = Int where 0 <= it <= 7 * day
+type WeekTotal = Int where 0 <= it <= 7 * day_micros
 type Surplus = Int where -wall_limit <= it <= wall_limit
 
 // A calendar's weekly hours. Both lists begin with Monday.
@@ -26,7 +29,7 @@ type Week {
 } where workdays.size == 7 and totals.size == 8
   claim @totals[0] == 0
   claim every i in 0..7 {
-    @totals[i + 1] == @totals[i] + @workdays[i].open_until(day, @workdays[(i + 6) % 7])
+    @totals[i + 1] == @totals[i] + @workdays[i].open_until(day_micros, @workdays[(i + 6) % 7])
   }
 
 fn Week.new(weekly: [Hours]) -> Week {
@@ -44,10 +47,10 @@ fn Week.new(weekly: [Hours]) -> Week {
   var totals: List<WeekTotal> = [0]
   for i in 0..7 {
     invariant every j in 0..i {
-      totals[j + 1] == totals[j] + workdays[j].open_until(day, workdays[(j + 6) % 7])
+      totals[j + 1] == totals[j] + workdays[j].open_until(day_micros, workdays[(j + 6) % 7])
     }
 
-    totals.push(totals[i] + workdays[i].open_until(day, workdays[(i + 6) % 7]))
+    totals.push(totals[i] + workdays[i].open_until(day_micros, workdays[(i + 6) % 7]))
   }
 
   Week { workdays, totals }
@@ -75,8 +78,8 @@ fn Week.workday(self, date: DateNumber) -> read Workday {
   @workdays[since_monday(date).floor_mod(7)]
 }
 
-// Returns the running total at the start of a date, if no date is special.
-fn Week.total_before(self, date: DateNumber) -> Int {
+// Returns a running total of open time at the start of a date, if no date is special.
+fn Week.open_before_date(self, date: DateNumber) -> Int {
   days = since_monday(date)
   days.floor_div(7) * @totals[7] + @totals[days.floor_mod(7)]
 }
@@ -131,7 +134,7 @@ fn Days.open_on(self, date: DateNumber, time_of_day: Elapsed) -> Int {
 fn Days.surplus_on(self, date: DateNumber) -> Int {
   require date > -date_limit
 
-  @open_on(date, day) - @week.workday(date).open_until(day, @week.workday(date - 1))
+  @open_on(date, day_micros) - @week.workday(date).open_until(day_micros, @week.workday(date - 1))
 }
 
 pub type Roster {
@@ -185,41 +188,28 @@ pub fn Roster.new(calendar: Calendar) -> Roster {
   Roster { calendar: proof_only(calendar), days, unusual_dates, surpluses }
 }
 
-// Returns the running total at the start of a date.
-fn Roster.total_before(self, date: DateNumber) -> Int {
-  @days.week.total_before(date)
+// Returns a running total of open time at the start of a date.
+fn Roster.open_before_date(self, date: DateNumber) -> Int {
+  @days.week.open_before_date(date)
     + @surpluses[@unusual_dates.partition_point(unusual => unusual < date)]
 }
 
-// Returns a running total of open time. Only the difference between two totals means anything.
-fn Roster.total_at(self, wall: Wall) -> Int {
-  date = wall.floor_div(day)
-  @total_before(date) + @days.open_on(date, wall.floor_mod(day))
+// Returns a running total of open time at any time on the wall clock.
+fn Roster.open_before(self, wall: Wall) -> Int {
+  date = wall.floor_div(day_micros)
+  @open_before_date(date) + @days.open_on(date, wall.floor_mod(day_micros))
 }
 
 // Which kind of time to count.
 pub type State = open | closed
 
-// Returns a running total of the time in a state.
-pub fn Roster.total_of(self, state: State, wall: Wall) -> Int {
-  claim result == @total(state, wall)
+// Returns a running total of the time in a state. Only the difference between two totals means
+// anything.
+pub fn Roster.running_total(self, state: State, wall: Wall) -> Int {
+  claim result == @slow_count(state, wall)
 
-  proof total_at_counts(self, wall)
-  if state is :open { @total_at(wall) } else { wall - @total_at(wall) }
-}
-
-// What `total_of` gives, by counting each microsecond in turn.
-pub spec fn Roster.total(self, state: State, wall: Wall) -> Int {
-  decreases wall + wall_limit
-
-  if wall == -wall_limit { return @first_total(state) }
-  @total(state, wall - 1) + Int(@calendar.is_open_on(wall - 1) == (state is :open))
-}
-
-spec fn Roster.first_total(self, state: State) -> Int {
-  opaque
-
-  if state is :open { @total_at(-wall_limit) } else { -wall_limit - @total_at(-wall_limit) }
+  proof open_before_matches_slow_count(self, wall)
+  if state is :open { @open_before(wall) } else { wall - @open_before(wall) }
 }
 
 // Returns the furthest time on the way from `from` to `to` that takes no more than `allowance` in a
@@ -227,22 +217,44 @@ spec fn Roster.first_total(self, state: State) -> Int {
 pub fn Roster.furthest(self, state: State, from: Wall, to: Wall, allowance: Int) -> Wall {
   proved require allowance >= 0
   claim min(from, to) <= result <= max(from, to)
-  claim (@total(state, result) - @total(state, from)).abs() <= allowance
+  claim (@slow_count(state, result) - @slow_count(state, from)).abs() <= allowance
   claim result == to
-    or (@total(state, result + (to - from).sign()) - @total(state, from)).abs() > allowance
+    or (@slow_count(state, result + (to - from).sign()) - @slow_count(state, from)).abs()
+      > allowance
 
-  base = @total_of(state, from)
-  if (@total_of(state, to) - base).abs() <= allowance { return to }
+  base = @running_total(state, from)
+  if (@running_total(state, to) - base).abs() <= allowance { return to }
 
   var near: Wall = from, far: Wall = to
   while (far - near).abs() > 1 {
     invariant from <= near < far <= to or to <= far < near <= from
-    invariant (@total(state, near) - base).abs() <= allowance < (@total(state, far) - base).abs()
+    invariant (@slow_count(state, near) - base).abs()
+      <= allowance
+      < (@slow_count(state, far) - base).abs()
     decreases (far - near).abs()
 
     middle = near + (far - near) / 2
-    if (@total_of(state, middle) - base).abs() <= allowance { near = middle } else { far = middle }
+    if (@running_total(state, middle) - base).abs() <= allowance {
+      near = middle
+    } else {
+      far = middle
+    }
   }
 
   near
+}
+
+// Defines what `running_total` has to give, by counting each microsecond in turn.
+pub spec fn Roster.slow_count(self, state: State, wall: Wall) -> Int {
+  decreases wall + wall_limit
+
+  if wall == -wall_limit { return @slow_count_base(state) }
+  @slow_count(state, wall - 1) + Int(@calendar.is_open_on(wall - 1) == (state is :open))
+}
+
+// Where the count starts. Any number would give the same differences, so it's the code's own.
+spec fn Roster.slow_count_base(self, state: State) -> Int {
+  opaque
+
+  if state is :open { @open_before(-wall_limit) } else { -wall_limit - @open_before(-wall_limit) }
 }

@@ -3,7 +3,8 @@ import ./tests/samples { every_day, hours, night_shift, office, special, utc }
 
 fn open_between(calendar: Calendar, from: Str, to: Str) -> Duration {
   roster = Roster.new(calendar)
-  (roster.total_of(:open, utc(to).micros()) - roster.total_of(:open, utc(from).micros())) * 1us
+  (roster.running_total(:open, utc(to).micros()) - roster.running_total(:open, utc(from).micros()))
+    * 1us
 }
 
 fn open_on_26_march(weekly: [Hours], special_dates: [SpecialDate]) -> Duration {

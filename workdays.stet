@@ -1,11 +1,11 @@
 // Counts the time in the shifts that open on one date. Times here are in microseconds after that
-// date's midnight on the wall clock, and a shift that runs overnight ends after `day`.
+// date's midnight on the wall clock, and a shift that runs overnight ends after `day_micros`.
 
 import ./calendars { Shift }
 
-pub const day = 86_400_000_000
+pub const day_micros = 86_400_000_000
 
-pub type Elapsed = Int where 0 <= it <= 2 * day
+pub type Elapsed = Int where 0 <= it <= 2 * day_micros
 
 // The part of a shift that no earlier one covers, and how much was covered before it.
 type Stretch { start: Elapsed, end: Elapsed, open_before: Elapsed }
@@ -31,7 +31,7 @@ pub type Workday { stretches: List<Stretch>, end: Elapsed }
 
   // What it covers of the next day has no gaps.
   claim every elapsed: Int {
-    if elapsed >= day { @covers(elapsed) == (elapsed < @end) }
+    if elapsed >= day_micros { @covers(elapsed) == (elapsed < @end) }
   }
 
 pub spec fn Workday.covers(self, elapsed: Int) -> Bool { any_has(@stretches, elapsed) }
@@ -40,7 +40,7 @@ fn start_of(shift: Shift) -> Elapsed { shift.opens.ms_since_midnight() * 1000 }
 
 fn end_of(shift: Shift) -> Elapsed {
   closes = shift.closes.ms_since_midnight() * 1000
-  if closes > start_of(shift) { closes } else { closes + day }
+  if closes > start_of(shift) { closes } else { closes + day_micros }
 }
 
 pub fn Workday.new(shifts: [Shift]) -> Workday {
@@ -78,7 +78,7 @@ pub fn Workday.new(shifts: [Shift]) -> Workday {
 // Returns how long it's open from its date's midnight until a time on that date. The workday before
 // may run into it, and time that's in both counts once.
 pub fn Workday.open_until(self, time_of_day: Elapsed, previous: Workday) -> Int {
-  overrun = max(previous.end - day, 0)
+  overrun = max(previous.end - day_micros, 0)
   if time_of_day <= overrun { return time_of_day }
   overrun + @open_before(time_of_day) - @open_before(overrun)
 }
@@ -92,9 +92,9 @@ fn Workday.open_before(self, elapsed: Elapsed) -> Int {
 
 // `open_until` starts from zero, and gains one for each microsecond that's open.
 pub proof fn open_until_counts(workday: Workday, time_of_day: Elapsed, previous: Workday) {
-  require time_of_day < day
+  require time_of_day < day_micros
   claim workday.open_until(0, previous) == 0
   claim workday.open_until(time_of_day + 1, previous)
     == workday.open_until(time_of_day, previous)
-      + Int(workday.covers(time_of_day) or previous.covers(time_of_day + day))
+      + Int(workday.covers(time_of_day) or previous.covers(time_of_day + day_micros))
 }

@@ -8,7 +8,7 @@ import zone { Zone }
 import ./calendars { Calendar }
 import ./intervals { Rounded, Rounding, rounds_to }
 import ./local_time
-import ./roster { Roster, State, totals_never_fall }
+import ./roster { Roster, State, slow_count_never_falls }
 import ./span { Reading, Span, earliest, latest }
 
 // No zone is further from UTC, in microseconds. This is the range of zone.OffsetSeconds.
@@ -41,7 +41,7 @@ pub fn between(from: Moment, to: Moment, roster: Roster, place: Zone) -> Duratio
     Leg { end, offset } = first_leg(at, to, place)
     proof leg_is_wall_time(:open, at, end, offset, roster, place)
     (wall, wall_end) = (at.micros() + offset, end.micros() + offset)
-    total += roster.total_of(:open, wall_end) - roster.total_of(:open, wall)
+    total += roster.running_total(:open, wall_end) - roster.running_total(:open, wall)
     at = end
   }
 
@@ -78,7 +78,7 @@ fn furthest(
     Leg { end, offset } = first_leg(at, to, place)
     proof leg_is_wall_time(state, at, end, offset, roster, place)
     (wall, wall_end) = (at.micros() + offset, end.micros() + offset)
-    spent = (roster.total_of(state, wall_end) - roster.total_of(state, wall)).abs()
+    spent = (roster.running_total(state, wall_end) - roster.running_total(state, wall)).abs()
     if spent > left {
       last = at + (roster.furthest(state, wall, wall_end, left) - wall) * 1us
       spec beyond = if from < to { last + 1us } else { last - 1us }
@@ -127,11 +127,12 @@ pub fn deadline(start: Moment, amount: Duration, roster: Roster, place: Zone) ->
   not_yet_due.expiry()
 }
 
-fn is_open_at(at: Moment, roster: Roster, place: Zone) -> Bool {
+// Computes what the spec function `Calendar.is_open_at` defines.
+fn look_up_is_open(at: Moment, roster: Roster, place: Zone) -> Bool {
   claim result == roster.calendar.is_open_at(place, at)
 
   wall = at.micros() + local_time.offset_at(at, place).answer.micros()
-  roster.total_of(:open, wall + 1) > roster.total_of(:open, wall)
+  roster.running_total(:open, wall + 1) > roster.running_total(:open, wall)
 }
 
 // Whether a span is all the time around `now` for which a calendar stays open, or stays closed.
@@ -149,13 +150,13 @@ pub fn is_open(now: Moment, roster: Roster, place: Zone) -> Reading<Bool> {
   claim result.answer == roster.calendar.is_open_at(place, now)
   claim is_stretch(result.span, now, roster.calendar, place)
 
-  answer = is_open_at(now, roster, place)
+  answer = look_up_is_open(now, roster, place)
   other = if answer { State.closed } else { :open }
   first = furthest(other, now, earliest, 0s, roster, place)
 
   // This is the moment when it changes, or else the last Moment of all.
   end = furthest(other, now, latest, 0s, roster, place)
-  last = if is_open_at(end, roster, place) == answer { end } else { end - 1us }
+  last = if look_up_is_open(end, roster, place) == answer { end } else { end - 1us }
   proof lull_is_a_stretch(other, first, now, end, roster.calendar, place)
   Reading { answer, span: Span { first, last } }
 }

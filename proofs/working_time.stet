@@ -11,14 +11,14 @@ spec fn has_offset(place: Zone, a: Moment, b: Moment, offset: Int) -> Bool {
   }
 }
 
-spec fn total_before(state: State, at: Moment, calendar: Calendar, place: Zone) -> Int {
+spec fn time_before(state: State, at: Moment, calendar: Calendar, place: Zone) -> Int {
   worked = calendar.worked_before(place, at)
   if state is :open { worked } else { at.micros() - worked }
 }
 
 // How long a calendar is in a state between two moments, which may be in either order.
 spec fn time_in(state: State, a: Moment, b: Moment, calendar: Calendar, place: Zone) -> Int {
-  (total_before(state, b, calendar, place) - total_before(state, a, calendar, place)).abs()
+  (time_before(state, b, calendar, place) - time_before(state, a, calendar, place)).abs()
 }
 
 pub proof fn work_fits_in(from: Moment, to: Moment, calendar: Calendar, place: Zone) {
@@ -51,9 +51,9 @@ proof fn leg_is_wall_time(
 ) {
   require has_offset(place, a, b, offset) and offset.abs() <= widest_offset
   decreases (b.micros() - a.micros()).abs()
-  claim total_before(state, b, roster.calendar, place)
-      - total_before(state, a, roster.calendar, place)
-    == roster.total(state, b.micros() + offset) - roster.total(state, a.micros() + offset)
+  claim time_before(state, b, roster.calendar, place)
+      - time_before(state, a, roster.calendar, place)
+    == roster.slow_count(state, b.micros() + offset) - roster.slow_count(state, a.micros() + offset)
 
   if a < b { leg_is_wall_time(state, a, b - 1us, offset, roster, place) }
   if b < a { leg_is_wall_time(state, a - 1us, b, offset, roster, place) }
@@ -67,16 +67,16 @@ proof fn lull_is_in_every_zone(
   place: Zone,
 ) {
   require from <= to
-  require roster.total(state, from.micros() - widest_offset)
-    == roster.total(state, to.micros() + widest_offset)
+  require roster.slow_count(state, from.micros() - widest_offset)
+    == roster.slow_count(state, to.micros() + widest_offset)
   decreases to.micros() - from.micros()
   claim time_in(state, from, to, roster.calendar, place) == 0
 
   if from < to {
     (low, high) = (from.micros() - widest_offset, to.micros() + widest_offset)
     wall = local_time.wall_clock(to - 1us, place)
-    totals_never_fall(roster, state, low, wall)
-    totals_never_fall(roster, state, wall + 1, high)
+    slow_count_never_falls(roster, state, low, wall)
+    slow_count_never_falls(roster, state, wall + 1, high)
     lull_is_in_every_zone(state, from, to - 1us, roster, place)
   }
 }
