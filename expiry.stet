@@ -11,7 +11,7 @@ import ./intervals
 import ./local_time
 import ./nodes { Node }
 import ./reader { is_intact, nodes_of, origin_of, own_id, time_of }
-import ./watchlist { Watchlist }
+import ./tracker { Tracker }
 import ./windows
 
 pub type Reader = reader.Reader
@@ -41,12 +41,12 @@ pub type Derived<T> = Cell<T, Computed>
 
 // Holds inputs and the values derived from them, as of the time that it was last given. It never
 // reads a clock itself.
-pub unique type Graph { reader: Reader, watched: Watchlist }
+pub unique type Graph { reader: Reader, tracked: Tracker }
   // A watched or quiet value is left for the next refresh, or is current and as last reported.
   claim if is_intact(@reader) {
-    every id, _ in @watched.reported {
+    every id, _ in @tracked.members {
       nodes_of(@reader).by_id.has(id)
-        and (@watched.pending.has(id) or is_settled(@reader, @watched, id))
+        and (@tracked.pending.has(id) or is_settled(@reader, @tracked, id))
     }
   }
 
@@ -60,18 +60,22 @@ pub unique type Graph { reader: Reader, watched: Watchlist }
     if is_intact(@reader) { time_of(@reader) == time_of(old @reader) }
   }
   claim every pub method except [refresh, unwatch, remove] {
-    every id, version in old @watched.reported { @watched.reported.get(id) == some(version) }
+    every id, was in old @tracked.members {
+      @tracked.members.has(id) and @tracked.last_reported(id) == was.last_reported
+    }
   }
 
   // A value is only watched or quiet if the program asks, and the next refresh is the first to
   // report it.
   claim every pub method except [derive, watch, make_quiet] {
-    every id, _ in @watched.reported {
-      (old @watched.reported).has(id) and @is_quiet(id) == (old self).is_quiet(id)
+    every id, _ in @tracked.members {
+      (old @tracked.members).has(id) and @is_quiet(id) == (old self).is_quiet(id)
     }
   }
   claim every pub method except [refresh] {
-    every id, version in @watched.reported { (old @watched.reported).has(id) or version is none }
+    every id, member in @tracked.members {
+      (old @tracked.members).has(id) or member.last_reported is none
+    }
   }
 
   // A call that runs no computation leaves what the claims suppose as it was.
@@ -83,22 +87,19 @@ pub unique type Graph { reader: Reader, watched: Watchlist }
 internal spec fn Graph.is_intact(self) -> Bool { is_intact(@reader) }
 
 internal spec fn Graph.node(self, id: Id) -> Node? { nodes_of(@reader).by_id.get(id) }
-internal spec fn Graph.is_quiet(self, id: Id) -> Bool { @watched.quiet.has(id) }
-
-internal spec fn Graph.is_watched(self, id: Id) -> Bool {
-  @watched.reported.has(id) and not @is_quiet(id)
-}
+internal spec fn Graph.is_quiet(self, id: Id) -> Bool { @tracked.is_quiet(id) }
+internal spec fn Graph.is_watched(self, id: Id) -> Bool { @tracked.is_watched(id) }
 
 internal spec fn Graph.has_made<T, Kind>(self, cell: Cell<T, Kind>) -> Bool {
   cell.origin == origin_of(@reader)
 }
 
-spec fn is_settled(now: Reader, watched: Watchlist, id: Id) -> Bool {
+spec fn is_settled(now: Reader, tracked: Tracker, id: Id) -> Bool {
   nodes_of(now).by_id.get(id) is some(node)
     and not node.is_suspect
     and node.span.has(time_of(now))
-    and watched.span_of(id) == node.span
-    and watched.reported.get(id) == some(some(node.version))
+    and tracked.span_of(id) == node.span
+    and tracked.last_reported(id) == node.version
 }
 
 // What a refresh found.
@@ -130,7 +131,7 @@ pub fn Graph.new(now: Moment, number: Int = 0) -> Graph {
   claim result.is_intact() and time_of(result.reader) == now
   claim origin_of(result.reader) == Origin { made: now, number }
 
-  Graph { reader: reader.new(Origin { made: now, number }), watched: Watchlist.new() }
+  Graph { reader: reader.new(Origin { made: now, number }), tracked: Tracker.new() }
 }
 
 // Values are kept encoded, so a skipped field would be read as its default, and its changes missed.
@@ -155,7 +156,7 @@ pub fn Graph.derive<T: Bytes<Anywhere> + Owned>(
   take compute: fn(edit Reader) -> T,
 ) -> Derived<T> {
   claim @has_made(result) and @is_watched(result.id)
-  claim every other: Id { other == result.id or @watched.keeps(old @watched, other) }
+  claim every other: Id { other == result.id or @tracked.keeps(old @tracked, other) }
 
   value = @helper(compute)
   @watch(value)
@@ -187,9 +188,9 @@ pub fn Graph.watch<T>(edit self, value: Derived<T>) {
   require value.origin != origin_of(@reader) or @has(value)  // `own_id` refuses another graph's.
   claim (old self).has_made(value)
   claim @is_watched(value.id)
-  claim every other: Id { other == value.id or @watched.keeps(old @watched, other) }
+  claim every other: Id { other == value.id or @tracked.keeps(old @tracked, other) }
 
-  @watched.add(own_id(@reader, value), is_quiet: false)
+  @tracked.add(own_id(@reader, value), is_quiet: false)
 }
 
 // Has each later refresh keep a value up to date and report its changes, but not wake for it. Like
@@ -198,18 +199,18 @@ pub fn Graph.make_quiet<T>(edit self, value: Derived<T>) {
   require value.origin != origin_of(@reader) or @has(value)  // `own_id` refuses another graph's.
   claim (old self).has_made(value)
   claim @is_quiet(value.id)
-  claim every other: Id { other == value.id or @watched.keeps(old @watched, other) }
+  claim every other: Id { other == value.id or @tracked.keeps(old @tracked, other) }
 
-  @watched.add(own_id(@reader, value), is_quiet: true)
+  @tracked.add(own_id(@reader, value), is_quiet: true)
 }
 
 // Turns a value into a helper, as when its label has scrolled out of sight.
 pub fn Graph.unwatch<T>(edit self, value: Derived<T>) {
   claim (old self).has_made(value)
   claim not @is_watched(value.id) and not @is_quiet(value.id)
-  claim every other: Id { other == value.id or @watched.keeps(old @watched, other) }
+  claim every other: Id { other == value.id or @tracked.keeps(old @tracked, other) }
 
-  @watched.remove(own_id(@reader, value))
+  @tracked.remove(own_id(@reader, value))
 }
 
 // Frees a cell, if it's still there. Reading it afterward panics, so before the next read or
@@ -218,12 +219,12 @@ pub fn Graph.remove<T, Kind>(edit self, cell: Cell<T, Kind>) {
   claim (old self).has_made(cell)
   claim @node(cell.id) is none and not @is_watched(cell.id) and not @is_quiet(cell.id)
   claim every other: Id {
-    other == cell.id or @watched.reported.get(other) == (old @watched.reported).get(other)
+    other == cell.id or @tracked.members.get(other) == (old @tracked.members).get(other)
   }
 
   id = own_id(@reader, cell)
-  @watched.remove(id)
-  @watched.reconsider(nodes_of(edit @reader).remove(id))
+  @tracked.remove(id)
+  @tracked.reconsider(nodes_of(edit @reader).remove(id))
 }
 
 // Whether a cell is this graph's own, and hasn't been removed.
@@ -240,7 +241,7 @@ pub fn Graph.set<T: Bytes<Anywhere> + Owned>(edit self, input: Input<T>, take va
   claim @node(input.id)?.value == bytes.encode(value)
 
   id = own_id(@reader, input)
-  @watched.reconsider(nodes_of(edit @reader).set(id, bytes.encode(value)))
+  @tracked.reconsider(nodes_of(edit @reader).set(id, bytes.encode(value)))
 }
 
 // Returns a value as of the graph's time and its latest edits.
@@ -274,7 +275,7 @@ pub fn Graph.refresh(edit self, now: Moment) -> ignorable Update {
 
   // Each watched or quiet value is current, and a watched one stays so until the wake time.
   claim if @is_intact() {
-    every id, _ in @watched.reported {
+    every id, _ in @tracked.members {
       @node(id) is some(node)
         and not node.is_suspect
         and node.span.has(now)
@@ -289,7 +290,7 @@ pub fn Graph.refresh(edit self, now: Moment) -> ignorable Update {
   // The wake time is still to come, and a watched value expires then.
   claim if @is_intact() and result.wake is some(wake) {
     wake > now
-      and any id, _ in @watched.reported { @is_watched(id) and @node(id)?.span.expiry() == wake }
+      and any id, _ in @tracked.members { @is_watched(id) and @node(id)?.span.expiry() == wake }
   }
 
   // It reports the watched and quiet values that are new or have changed since the last refresh,
@@ -297,23 +298,23 @@ pub fn Graph.refresh(edit self, now: Moment) -> ignorable Update {
   claim if @is_intact() {
     every id: Id {
       result.changed.has(id)
-        == ((old @watched.reported).get(id) is some(version) and version != @node(id)?.version)
+        == ((old @tracked.members).get(id) is some(was) and was.last_reported != @node(id)?.version)
     }
   }
 
   // A value that was already good for `now` is left alone.
   claim if @is_intact() { nodes_of(@reader).follows(nodes_of(old @reader), now, none) }
-  claim @watched.pending.is_empty()
+  claim @tracked.pending.is_empty()
 
   reader.move_to(edit @reader, now)
 
   // Starting with the oldest keeps a chain that was made in order from nesting, as README.md says.
   var changed = Set<Id>()
-  due = @watched.take_due(now)
+  due = @tracked.take_due(now)
   for done, id in due {
-    invariant @watched.pending.is_empty() and identical(@watched.quiet, old @watched.quiet)
+    invariant @tracked.pending.is_empty()
     invariant every other: Id {
-      @watched.reported.has(other) == (old @watched.reported).has(other)
+      @tracked.members.get(other)?.is_quiet == (old @tracked.members).get(other)?.is_quiet
     }
 
     invariant if is_intact(@reader) {
@@ -324,25 +325,25 @@ pub fn Graph.refresh(edit self, now: Moment) -> ignorable Update {
     }
 
     invariant if is_intact(@reader) {
-      every other, was in old @watched.reported {
+      every other, was in old @tracked.members {
         if due.has(other) and not due[..done].has(other) {
-          @watched.reported.get(other) == some(was)
+          @tracked.members.get(other) == some(was)
         } else {
-          is_settled(@reader, @watched, other)
+          is_settled(@reader, @tracked, other)
         }
       }
     }
 
     invariant if is_intact(@reader) {
       every other: Id {
-        changed.has(other) == ((old @watched.reported).get(other) != @watched.reported.get(other))
+        changed.has(other) == ((old @tracked.members).get(other) != @tracked.members.get(other))
       }
     }
 
     reader.update(edit @reader, id)
     node = nodes_of(@reader).at(id)
-    if @watched.report(id, node.version, node.span) { changed.add(id) }
+    if @tracked.report(id, node.version, node.span) { changed.add(id) }
   }
 
-  Update { changed, wake: @watched.timetable.next_expiry(), stamp: Stamp.of(origin_of(@reader)) }
+  Update { changed, wake: @tracked.wake_time(), stamp: Stamp.of(origin_of(@reader)) }
 }

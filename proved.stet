@@ -97,13 +97,21 @@ pub fn no_quiet_change_is_missed(
   )
 }
 
-// A program that watches nothing is never woken, however many quiet values it has.
+// Whatever quiet values a program has, it's only woken when a watched value runs out. So one that
+// watches nothing is never woken.
 pub fn quiet_values_never_wake(edit graph: Graph, now: Moment) -> ProofOnly<Bool> {
   claim if graph.is_intact() { result }
 
-  spec watches_nothing = every id: Id { not graph.is_watched(id) }
-  update = graph.refresh(now)
-  proof_only(update.wake is none or not watches_nothing)
+  spec before = graph
+  wake = graph.refresh(now).wake else return proof_only(true)
+  proof_only(
+    any id: Id {
+      before.is_watched(id)
+        and graph.node(id) is some(node)
+        and node.is_current(wake - 1us)
+        and not node.is_current(wake)
+    }
+  )
 }
 
 // Going from watched to quiet, or back, gives a program nothing to redraw, unlike coming from a
