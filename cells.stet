@@ -6,6 +6,11 @@
 pub type Id = distinct Int
 
 // What tells one graph from another: the time and the number that it was made with.
+//
+// A cell with another origin is a *stranger*, and `own_id` in reader.stet is the one place that
+// refuses it. Graphs that have the same origin are *twins*. A twin's cell gets past `own_id`, and
+// its id may then be missing, or be that of a cell of another kind or type. `Nodes.at`, `Nodes.set`
+// and `get_unrecorded` panic where they can tell that it is.
 internal data Origin { made: Moment, number: Int }
 
 // The time is in microseconds, since some formats can't write every Moment.
@@ -40,6 +45,8 @@ Stamp is Equal {
   fn equals(self, _other: Self) -> Bool { true }
 }
 
+// It's written as a list of at most one. If it were an optional, a `Stamp?` would be an optional of
+// an optional, which can't be encoded. Programs may have saved it in this form.
 pub Stamp is StandIn {
   fn stand_in(self) -> List<Origin> {
     if @origin is some(origin) { [origin] } else { [] }

@@ -185,7 +185,7 @@ fn compute_encoded<T: Bytes<Anywhere> + Owned>(
 
 // Has each later refresh keep a value up to date, report its changes and wake for it.
 pub fn Graph.watch<T>(edit self, value: Derived<T>) {
-  require value.origin != origin_of(@reader) or @has(value)  // `own_id` refuses another graph's.
+  require not @was_removed(value)
   claim (old self).has_made(value)
   claim @is_watched(value.id)
   claim every other: Id { other == value.id or @tracked.keeps(old @tracked, other) }
@@ -196,7 +196,7 @@ pub fn Graph.watch<T>(edit self, value: Derived<T>) {
 // Has each later refresh keep a value up to date and report its changes, but not wake for it. Like
 // a helper, it causes wakeups only while a watched value reads it.
 pub fn Graph.make_quiet<T>(edit self, value: Derived<T>) {
-  require value.origin != origin_of(@reader) or @has(value)  // `own_id` refuses another graph's.
+  require not @was_removed(value)
   claim (old self).has_made(value)
   claim @is_quiet(value.id)
   claim every other: Id { other == value.id or @tracked.keeps(old @tracked, other) }
@@ -232,6 +232,12 @@ pub fn Graph.has<T, Kind>(self, cell: Cell<T, Kind>) -> Bool {
   claim result == (@has_made(cell) and @node(cell.id) is not none)
 
   cell.origin == origin_of(@reader) and nodes_of(@reader).has(cell.id)
+}
+
+// Whether a cell has this graph's origin, but isn't in it. It's false of a stranger, which is left
+// for `own_id` to refuse, since a broken `require` wouldn't say why.
+fn Graph.was_removed<T, Kind>(self, cell: Cell<T, Kind>) -> Bool {
+  cell.origin == origin_of(@reader) and not @has(cell)
 }
 
 // Edits an input. Setting it to the value that it has does nothing. Otherwise the last wake time no

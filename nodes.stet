@@ -93,6 +93,8 @@ pub fn Nodes.has(self, id: Id) -> Bool { @by_id.has(id) }
 pub fn Nodes.at(self, id: Id) -> read Node {
   @by_id.get(id) else {
     if Int(id) < @next_id { panic("the cell was removed") }
+
+    // This graph never gave out the id, so the cell is a twin's (see `Origin`).
     panic("the cell is from another graph")
   }
 }
@@ -141,6 +143,7 @@ pub fn Nodes.set(edit self, id: Id, take value: List<u8>) -> List<Id> {
   claim @by_id.get(id)?.value == value and @has_others_of(old self, id, result)
   claim result.has(id) or identical(self, old self)
 
+  // The type of `Graph.set` only takes an input, but a twin's may have a derived value's id here.
   node = @at(id)
   if not node.is_input() { panic("a derived value can't be set") }
   if node.value == value { return [] }

@@ -44,7 +44,7 @@ pub fn move_to(edit reader: Reader, time: Moment) { reader.time = time }
 pub fn origin_of(reader: Reader) -> Origin { reader.origin }
 pub fn nodes_of(reader: Reader) -> edit Nodes { reader.nodes }
 
-// Returns a cell's id, and panics if the cell is from another graph.
+// Returns a cell's id, and panics if the cell is a stranger. A twin's cell passes (see `Origin`).
 pub fn own_id<T, Kind>(reader: Reader, cell: Cell<T, Kind>) -> Id {
   if cell.origin != reader.origin { panic("the cell is from another graph") }
   cell.id

@@ -20,6 +20,8 @@ pub fn get_unrecorded<T: Bytes<Anywhere> + Owned, Kind>(
   claim identical(some(result), bytes.try_decode<T>(reader.nodes.at(cell.id).value))
 
   update(edit reader, own_id(reader, cell))
+
+  // Strangers were refused above, but a twin's cell may have the id of a value of another type.
   bytes.try_decode<T>(reader.nodes.at(cell.id).value)
     else panic("the value doesn't read back as it was stored, or the cell is from another graph")
 }

@@ -2,8 +2,10 @@
 
 import bytes { Bytes }
 import codec
-import expiry { Calendar, Rounding, Shift, SpecialDate, Weekday, Window }
-import ./samples { hours, shift, special }
+import expiry {
+  Calendar, Derived, Graph, Reader, Rounding, Shift, SpecialDate, Stamp, Update, Weekday, Window,
+}
+import ./samples { friday, hours, shift, special }
 
 data Settings is Bytes {
   rounding: Rounding,
@@ -38,4 +40,25 @@ test "settings that were saved by an earlier version read back, and are written 
   saved = try codec.from_base64(saved_settings)
   expect bytes.try_decode<Settings>(saved) == settings
   expect bytes.encode(settings) == saved
+}
+
+data Screen is Bytes { cell: Derived<Int>, update: Update, stamp: Stamp?, written: Update }
+
+// An earlier version wrote this too.
+const saved_screen: Text =
+  "hP8Jxg17vGn0g8YNPqqyrmAeAFDLq5pqBmBhYh4AUMurmmoGB4PGDT6qsq5hYh4AUMurmmoGB+BhAGIAYh4AUMurmmoGBw=="
+
+fn one(edit _now: Reader) -> Int { 1 }
+
+test "a cell, an Update and a Stamp that were saved read back, and are written the same" {
+  now = friday("12:00")
+  var graph = Graph.new(now, 7)
+  cell = graph.derive(one)
+  update = graph.refresh(now)
+  written = Update { changed: Set(), wake: now }
+  screen = Screen { cell, update, stamp: update.stamp, written }
+
+  saved = try codec.from_base64(saved_screen)
+  expect bytes.try_decode<Screen>(saved) == screen
+  expect bytes.encode(screen) == saved
 }

@@ -234,3 +234,13 @@ test "an edit is reported even for an input that was watched by another graph's 
   graph.set(number, 2)
   expect graph.refresh(midnight).has_changed(mixed_up) and graph.get(mixed_up) == 2
 }
+
+test "a twin's cell panics if the value that has its id doesn't decode as its type" {
+  report = panic_of(() => {
+    var graph = Graph.new(midnight), twin = Graph.new(midnight)
+    _ = graph.input<Text>("rent")
+    _ = graph.get(twin.input(true))
+  })
+
+  expect report == "the value doesn't read back as it was stored, or the cell is from another graph"
+}
