@@ -1,7 +1,10 @@
 # expiry
-A Stet package for derived values that depend on the clock, such as "5 minutes ago", an overdue flag or a shop's open sign. Each value knows the next moment at which it could change, so your program can sleep until then instead of polling.
+This is a Stet package for values that depend on the clock, such as "5 minutes ago", an overdue flag or a shop's open sign. Such values go stale with no edit at all. Here each one knows the next moment at which it could change, so your program can sleep until then instead of polling.
 
-Add it to a project with `stet add PATH-TO-THIS-FOLDER local/expiry`. This program counts down from three, wakes once for each line, and ends when nothing can change any more:
+Much of it is [proved](#whats-proved), and the rest is [tested](#whats-only-tested).
+
+## Getting started
+Add the package to a project with `stet add PATH-TO-THIS-FOLDER local/expiry`. Then save this program as src/main.stet, and run it with `stet run src/main.stet`. It counts down from three, wakes once for each line, and ends when nothing can change any more:
 
 ```stet
 import clock
@@ -25,10 +28,32 @@ fn main() {
 }
 ```
 
-demo/main.stet is a larger one, a notice board. Build and run it with `stet run demo/main.stet`.
+```text
+due in 3s
+due in 2s
+due in 1s
+overdue
+```
+
+demo/main.stet is a larger example, a notice board. In this folder, run it with `stet run demo/main.stet`.
+
+## The graph
+A `Graph` holds *cells* of two kinds. An *input* is a value that you set, such as the deadline above. A *derived value*, such as the label, is computed from the time and from other cells. You give the graph the time by calling `refresh`, which tells you what has changed and when to wake for the values that you *watch*.
+
+| Call | What it does |
+|-|-|
+| `Graph.new(now)`, `Graph.new(now, number)` | Makes an empty graph. It never reads a clock itself. The number, which is 0 if it's left out, tells it from others that are made at the same time. |
+| `input(value)`, `set(input, value)` | Adds or edits a value of your own. |
+| `derive(f(_, …))` | Adds a derived value, and watches it. |
+| `helper(f(_, …))` | Adds one that's neither watched nor quiet. It's computed when it's read, and causes wakeups only while a watched value reads it. |
+| `watch(value)`, `make_quiet(value)`, `unwatch(value)` | Makes any derived value watched, [quiet](#quiet-values) or a helper. |
+| `refresh(now)` | Moves to any time, earlier or later. Returns the ids of the watched and quiet values that `changed`, and when to `wake`, which is none for never. |
+| `get(cell)` | Returns any value, as of the time that was last given. |
+| `expiry(value)` | Returns the next moment at which one derived value could change. |
+| `remove(cell)`, `has(cell)` | Frees a cell, or says whether it's in this graph. |
 
 ## Computations
-A computation is a named function that takes a `Reader`. The Reader never gives out the time itself. It answers questions, and records how long each answer holds. A computation that calls `Clock.now()` doesn't compile.
+A derived value comes from a *computation*, which is a named function that takes a `Reader`, as `status` does above. The Reader never gives out the time itself. It answers questions, and records how long each answer holds. A computation that calls `Clock.now()` doesn't compile.
 
 | Call | What it returns |
 |-|-|
@@ -44,6 +69,16 @@ A computation is a named function that takes a `Reader`. The Reader never gives 
 | `now.working_since(calendar, zone, start, unit)`, `now.working_until(calendar, zone, end, unit)` | Like `since` and `until`, with the same roundings, but counting only while it's open. |
 
 Ask only what you need, since each answer that expires is a wakeup, even if the value that's computed from it turns out the same. To choose between minutes and hours, test `now.is_before(posted + 1h)`, and not `now.since(posted, 1m) < 60`, which expires every minute. `is_open` and `today` also expire whenever the zone's clocks change, and `is_open` can where one stretch of hours runs into another, so a shop that never closes wakes you each midnight. The four questions about a calendar have no such spare wakeups: each expires exactly when its answer changes.
+
+## Limits and warnings
+- **A value that's only wanted, or only safe, inside a branch has to be a helper.** A watched value wakes the program and is run at a refresh in its own right, whoever reads it. So one made by `derive` causes wakeups while its branch isn't taken, and panics there if it divides by zero. A quiet one is run at a refresh too, so it would also panic.
+- **Refresh before you sleep.** A wake time covers the graph as it was at that refresh, so refresh again after you edit, add or watch something, or make it quiet. Do so too if the system's clock is set back while you sleep. A refresh gives only the next moment, and not how far back the clock may go, so what you show can be wrong until then.
+- **A value's type has to be `Bytes`:** numbers, Text, Moments, optionals, lists, Maps, and your own types once they say `T is Bytes`. `Calendar`, `SpecialDate`, `Shift`, `Hours`, `Weekday`, `Window` and `Rounding` all are, so a list of holidays can be an input. Values are kept encoded, so each `get` decodes a copy, which matters for a [large table](#large-tables). A type doesn't compile if it has a `skip` field, contains itself or is an optional of an optional, and a Zone can't be an input. If you write how a type is encoded, as with a StandIn, it has to read back as it was, and nothing checks that. Stet takes such types for saved ones, and may ask you to record them before a release. What you've saved of this package's types with any earlier version still reads back.
+- **Cells are values too,** so an `Input<List<Derived<Bool>>>` can feed a count of tasks that come and go. But that count costs all of its tasks at each wakeup for any one of them: from 7 to 30 ms for 100,000.
+- **A cell from another graph is refused.** Given such a *stranger*, `get`, `set`, `watch`, `make_quiet`, `unwatch`, `expiry`, `remove` and a computation's `get` panic, even if it's been removed from its own graph. `has` and `has_changed` are false, and it never equals one of this graph's cells. You can keep one inside a value, where it stays a stranger. A bare `id` is only unique within its graph.
+- **Number graphs that may be made at the same time,** such as one for each user. Two graphs are told apart only if they were made with different times, by as little as a microsecond, or different numbers. Refreshing doesn't change that. If both are the same, a mix-up usually isn't caught, and reads, edits or removes another cell.
+- **A Graph can't be copied,** so it can't go in state that's copied to undo a panic, such as term_ui's or shared_state's. See [where to keep one](#servers-and-web-pages).
+- **Reading a removed cell panics,** and so does a value that depends on itself.
 
 ## Calendars
 A `Calendar { weekly, special_dates }` has a list of `Hours`, and a list of `SpecialDate { date, shifts }`. It's a value like any other, so make it an input if you'll add holidays while the program runs. Two of its methods don't involve the present time, so they work with or without a graph, and cause no wakeup:
@@ -105,28 +140,6 @@ Thu 12:00  opens Tuesday 09:00, 390 working minutes left
 Tue 09:00  open, 390 working minutes left
 Tue 09:01  open, 389 working minutes left
 ```
-
-## The graph
-| Call | What it does |
-|-|-|
-| `Graph.new(now)`, `Graph.new(now, number)` | Makes an empty graph. It never reads a clock itself. The number, which is 0 if it's left out, tells it from others that are made at the same time. |
-| `input(value)`, `set(input, value)` | Adds or edits a value of your own. |
-| `derive(f(_, …))` | Adds a derived value, and watches it. |
-| `helper(f(_, …))` | Adds one that's neither watched nor quiet. It's computed when it's read, and causes wakeups only while a watched value reads it. |
-| `watch(value)`, `make_quiet(value)`, `unwatch(value)` | Makes any derived value watched, [quiet](#quiet-values) or a helper. |
-| `refresh(now)` | Moves to any time, earlier or later. Returns the ids of the watched and quiet values that `changed`, and when to `wake`, which is none for never. |
-| `get(cell)` | Returns any value, as of the time that was last given. |
-| `expiry(value)` | Returns the next moment at which one derived value could change. |
-| `remove(cell)`, `has(cell)` | Frees a cell, or says whether it's in this graph. |
-
-- **A value that's only wanted, or only safe, inside a branch has to be a helper.** A watched value wakes the program and is run at a refresh in its own right, whoever reads it. So one made by `derive` causes wakeups while its branch isn't taken, and panics there if it divides by zero. A quiet one is run at a refresh too, so it would also panic.
-- **Refresh before you sleep.** A wake time covers the graph as it was at that refresh, so refresh again after you edit, add or watch something, or make it quiet. Do so too if the system's clock is set back while you sleep. A refresh gives only the next moment, and not how far back the clock may go, so what you show can be wrong until then.
-- **A value's type has to be `Bytes`:** numbers, Text, Moments, optionals, lists, Maps, and your own types once they say `T is Bytes`. `Calendar`, `SpecialDate`, `Shift`, `Hours`, `Weekday`, `Window` and `Rounding` all are, so a list of holidays can be an input. Values are kept encoded, so each `get` decodes a copy, which matters for a [large table](#large-tables). A type doesn't compile if it has a `skip` field, contains itself or is an optional of an optional, and a Zone can't be an input. If you write how a type is encoded, as with a StandIn, it has to read back as it was, and nothing checks that. Stet takes such types for saved ones, and may ask you to record them before a release. What you've saved of this package's types with any earlier version still reads back.
-- **Cells are values too,** so an `Input<List<Derived<Bool>>>` can feed a count of tasks that come and go. But that count costs all of its tasks at each wakeup for any one of them: from 7 to 30 ms for 100,000.
-- **A cell from another graph is refused.** Given such a *stranger*, `get`, `set`, `watch`, `make_quiet`, `unwatch`, `expiry`, `remove` and a computation's `get` panic, even if it's been removed from its own graph. `has` and `has_changed` are false, and it never equals one of this graph's cells. You can keep one inside a value, where it stays a stranger. A bare `id` is only unique within its graph.
-- **Number graphs that may be made at the same time,** such as one for each user. Two graphs are told apart only if they were made with different times, by as little as a microsecond, or different numbers. Refreshing doesn't change that. If both are the same, a mix-up usually isn't caught, and reads, edits or removes another cell.
-- **A Graph can't be copied,** so it can't go in state that's copied to undo a panic, such as term_ui's or shared_state's. See [where to keep one](#servers-and-web-pages).
-- **Reading a removed cell panics,** and so does a value that depends on itself.
 
 ## Quiet values
 A quiet value is for a label that can wait until you're awake anyway. Each refresh brings it up to date, and lists it among the watched values if it differs from what it was at the refresh before. It needn't be listed if it changed and changed back. The wake time ignores it, though `expiry` still gives its own. A helper that's made quiet or watched is reported by the next refresh. Going from watched to quiet, or back, isn't itself a change, and doesn't cancel one that's still to be reported.
@@ -269,7 +282,16 @@ A refresh looks only at the values that have expired or that an edit reaches, an
 Each question about a calendar reads all of it, and then takes a step for each change of the clocks that it has to cross. With 1,000 special dates, one that covers the years 0 to 9999 takes under 100 ms. With 100, computing 1,000 timers that began a year ago takes about 40 ms. A zone from a TZ string that has daylight saving time all year is an exception: lib/zone takes milliseconds to find that its clocks never change, so there those timers take seconds. lib/tzdata has no such zone.
 
 ## What's proved
-These are about calls that return. A *reading* is one question that a computation asks about the time. The *limits* of a reading or a value are the first and last moments for which it's kept, and it *expires* when the time goes outside them.
+In short, these things are proved:
+- Each answer that a computation gets about the time is right, and isn't kept once it's wrong.
+- A result is reused only while everything that it read still holds.
+- Unless you edit an input, no watched value changes before the wake time.
+- A refresh reports each watched or quiet value that differs from what it was at the refresh before.
+
+The proofs [can't see into your computations](#where-the-proofs-stop), and they take lib/zone's word for time zones, and for dates in the years 0 to 9999. So the whole promise, that every read equals a fresh computation, is [only tested](#whats-only-tested). So is that you're never woken early.
+
+### In detail
+The claims are about calls that return. A *reading* is one question that a computation asks about the time. The *limits* of a reading or a value are the first and last moments for which it's kept, and it *expires* when the time goes outside them.
 
 **Readings of the clock** (reader.stet, proved.stet, and a file for each kind)
 - The comparisons, `since`, `until`, `is_in` and `is_open` give the right answer, and it's only kept for times at which it's still right, before now as well as after. The same goes for `today`, in the years 0 to 9999. `is_open` and `today` take lib/zone's word for a zone's offsets and dates.
@@ -285,21 +307,21 @@ These are about calls that return. A *reading* is one question that a computatio
 - A comparison, `since`, `until`, `is_in` and each question about a calendar work out the exact moment at which their answer next changes. A question about a calendar also works out exactly how far back it holds.
 - That the Reader then records just those limits is only tested. So it isn't proved that you're never woken early.
 
-**Carrying limits and edits from one value to the next** (nodes.stet and reader.stet)
+**Carrying limits and edits from one value to the next** (nodes.stet, recompute.stet and reader.stet)
 - A result is only reused while the time is within the limits of its own readings, and every value that it read is still there, unchanged and good for that time. That holds however indirect the reads are, and after any edits, removals and moves of the clock. `get` returns such a result, or a new one.
 - A value expires only when its last run's readings do, or a value that this run read. So a branch that only an earlier run took can't wake the program.
 - A computation runs only if it never has, if one of its readings has expired, or if a value that it read has changed or been removed.
 - When one of a value's own readings has expired, deciding to run it again computes nothing that it read last time, which may be in a branch that's no longer taken.
 
-**Refreshing** (expiry.stet and proved.stet)
+**Refreshing** (expiry.stet, tracker.stet and proved.stet)
 - After a refresh, every watched value is good from the supplied time until the wake time. With no edit, a second refresh at any moment from that time until just before the wake time changes no watched value, and reports only quiet ones.
 - After a refresh, every quiet value is good for the supplied time. If its result differs from the one at the refresh before, it's reported, whichever way the clock has moved.
-- The wake time is later than the supplied time, and is exactly the earliest expiry of a watched value. With nothing watched there's none, however many values are quiet.
+- The wake time is later than the supplied time, and is exactly the earliest expiry of a watched value. So a quiet value never sets it, and with nothing watched there's none.
 - A refresh reports a watched or quiet value exactly if, since the last refresh, it was made, was a helper or was computed with a different result. So a change that's undone before the value is next computed isn't reported, as when a quiet sign opens and closes while you sleep.
 - Going from watched to quiet, or back, neither adds a report nor loses one.
 - Only `derive` and `watch` make a value watched, only `make_quiet` makes one quiet, and each does so to only that one value.
 
-**Cells from other graphs** (expiry.stet, reader.stet and proved.stet)
+**Cells from other graphs** (expiry.stet, reader.stet, recompute.stet and proved.stet)
 
 These tell graphs apart only by the time and the number that they were made with. If two share both, each takes the other's cells for its own.
 - A graph gives each cell the time and the number that it was made with, and no call changes those. A cell that's encoded decodes as the same cell.
@@ -324,12 +346,27 @@ Each of these panics if it's false:
 - When an update ends, no value that it read has changed since. The proofs in nodes.stet use this check, so that they needn't suppose anything of a computation.
 
 ## What's only tested
-- The whole promise, that every read equals a fresh computation at the supplied time. That includes running the right function for each value, and keeping its arguments.
-- That a branch which isn't taken is never run, beyond the one check above.
-- How soon `is_open` and `today` expire.
-- That a stranger's panic says why, and that a graph never refuses a cell of its own.
-- When values nest, and the safe lengths of chains.
-- That what an earlier version saved still reads back.
-- That a correct program never panics or hangs, the order of the changed values, and the speed.
+- Every read equals a fresh computation at the supplied time. That's the whole promise, and it includes running the right function for each value, and keeping its arguments.
+- A branch that isn't taken is never run. Only the one case above is proved.
+- You aren't woken early, and `is_open` and `today` expire no sooner than this page says.
+- A stranger's panic says why, and a graph never refuses a cell of its own.
+- Values nest only as described under [Long chains](#long-chains), and the safe lengths there fit in the stack.
+- What an earlier version saved still reads back.
+- A correct program never panics or hangs, changed values are listed in order, and the package is fast.
 
-tests/model.tests runs generated graphs beside a model that computes everything afresh, and compares each value, reported change and wake time. Those graphs use every kind of reading, move the clock both ways, add and remove cells, switch values among watched, quiet and helper, and have branches that panic if they're run. `is_open` and `today` are also compared with lib/zone's wall clock around clock changes, and so is every question about generated calendars, in working_time.tests. tests/calendars.tests and tests/quiet.tests have worked examples, test/large_calendars.stet times the largest calendars, and test/readme.sh runs each example above whose output is shown, and times the large table. tests/strangers.tests tries each call with the cells of generated pairs of graphs. test/scale.stet runs graphs of 100,000 values, including a chain of helpers that each add one. test/hosts.sh runs a chain of each safe length on its host, made in four orders, and runs the chain of 10,000 in tests/chains.tests as JavaScript and Wasm. test/kept_types.sh keeps and edits generated values of each type for asking about the time. test/idle.stet checks that values which a call has no need of don't slow it down.
+### Where the tests are
+`stet prove --thorough` checks the proofs, and `stet test --thorough --scripts` runs all the tests. These are the main ones:
+
+| File | What it checks |
+|-|-|
+| tests/model.tests | It runs generated graphs beside a model that computes everything afresh, and compares each value, reported change and wake time. The graphs use every kind of reading, move the clock both ways, add and remove cells, switch values among watched, quiet and helper, and have branches that panic if they're run. |
+| local_time.tests, working_time.tests | They compare `is_open`, `today` and every question about generated calendars with lib/zone's wall clock, around clock changes. |
+| expiry.tests, tests/calendars.tests, tests/quiet.tests | They have worked examples of the graph's calls, of calendars and of quiet values. |
+| tests/strangers.tests | It tries each call with the cells of generated pairs of graphs. |
+| tests/saved.tests | It reads bytes that earlier versions wrote. |
+| test/kept_types.sh | It keeps and edits generated values of each type for asking about the time. |
+| test/hosts.sh | It runs a chain of each safe length on its host, made in four orders. It also runs the chain of 10,000 in tests/chains.tests as JavaScript and Wasm. |
+| test/scale.stet | It runs graphs of 100,000 values, including a chain of helpers that each add one. |
+| test/large_calendars.stet | It times the largest calendars. |
+| test/idle.stet | It checks that values which a call has no need of don't slow it down. |
+| test/readme.sh | It runs each example on this page, compares what it prints, and times the large table. |

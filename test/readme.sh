@@ -13,15 +13,22 @@ block() {
     sed '1d; /^```$/,$d'
 }
 
+# Takes a heading, and checks that the example under it prints the text that's shown there.
+prints_as_shown() {
+  block stet "$1" >src/main.stet
+  block text "$1" >shown
+  stet run src/main.stet >printed && test -s shown && diff shown printed
+}
+
 stet new . tool empty
 stet add "$package" local/expiry
 for heading in 'Calendars' 'Quiet values' 'Large tables' 'Servers and web pages'; do
-  block stet "$heading" >src/main.stet
-  block text "$heading" >shown
-  stet run src/main.stet >printed
-  test -s shown
-  diff shown printed
+  prints_as_shown "$heading"
 done
+
+# The countdown runs on the real clock, and rightly skips a line if a busy machine holds it up for a
+# second. So it gets a second try.
+prints_as_shown 'Getting started' || prints_as_shown 'Getting started'
 
 # Building the table, drawing it and editing a row take under a second. The machine may be busy with
 # other scripts, so it gets three tries.
