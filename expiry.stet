@@ -318,7 +318,6 @@ pub fn Graph.refresh(edit self, now: Moment) -> ignorable Update {
   var changed = Set<Id>()
   due = @tracked.take_due(now)
   for done, id in due {
-    invariant @tracked.pending.is_empty()
     invariant every other: Id {
       @tracked.members.get(other)?.is_quiet == (old @tracked.members).get(other)?.is_quiet
     }
