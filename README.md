@@ -367,6 +367,9 @@ Each of these panics if it's false:
 | test/kept_types.sh | It keeps and edits generated values of each type for asking about the time. |
 | test/hosts.sh | It runs a chain of each safe length on its host, made in four orders. It also runs the chain of 10,000 in tests/chains.tests as JavaScript and Wasm. |
 | test/scale.stet | It runs graphs of 100,000 values, including a chain of helpers that each add one. |
+| tests/feed.tests, test/feed.sh | They check the answers of feeds of "5 min ago" labels, with 3 to 100,000 posts. |
 | test/large_calendars.stet | It times the largest calendars. |
 | test/idle.stet | It checks that values which a call has no need of don't slow it down. |
 | test/readme.sh | It runs each example on this page, compares what it prints, and times the large table. |
+
+`slow/compare_speed.py COMMIT` times a large feed against an earlier commit, and fails if it has got slower. It's run by hand, since timings can differ by chance.
