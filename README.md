@@ -372,4 +372,4 @@ Each of these panics if it's false:
 | test/idle.stet | It checks that values which a call has no need of don't slow it down. |
 | test/readme.sh | It runs each example on this page, compares what it prints, and times the large table. |
 
-`slow/compare_speed.py COMMIT` times a large feed against an earlier commit, and fails if it has got slower. It's run by hand, since timings can differ by chance.
+`slow/compare_speed.py COMMIT` times large feeds against an earlier commit, and fails if one has got slower. They have watched labels, quiet ones or both, which expire singly or in crowds. It's run by hand, since timings can differ by chance.

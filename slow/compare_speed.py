@@ -5,7 +5,7 @@
 #
 # Times drift by more than the differences that matter, so it runs the two builds in turn on one
 # core, and counts the pairs that each loses. That can still fail by chance, so it's run by hand, on
-# a Linux machine that's otherwise idle.
+# a Linux machine that's otherwise idle. It takes about a quarter of an hour.
 
 import os
 import shutil
@@ -17,8 +17,17 @@ from statistics import median
 
 PACKAGE = Path(__file__).resolve().parent.parent
 
-# The arguments for tests/feed.stet.
-FEEDS = ["100000 all_watched"]
+# The arguments for tests/feed.stet. What speeds up one of these can slow another.
+FEEDS = [
+    "100000 all_watched each_wake",
+    "10000 all_watched each_wake",
+    "100000 one_quiet each_wake",
+    "100000 half_quiet each_wake",
+    "100000 all_watched each_second",
+    "100000 all_quiet each_second",
+    "100000 all_watched each_minute",
+    "100000 all_quiet each_minute",
+]
 
 # A build that's just as fast loses this many pairs about once in a thousand tries.
 PAIRS = 40

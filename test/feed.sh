@@ -4,9 +4,9 @@ set -e
 mkdir -p tmp
 stet build tests/feed.stet -o tmp/feed
 
-# Takes the feed's arguments, and the counts that it should print.
+# Takes a number of posts with a mix, and the counts that it should print.
 check_counts() {
-  printed=$(tmp/feed $1)
+  printed=$(tmp/feed $1 each_wake)
   [ "$printed" = "$2, next at 2027-03-26T12:10:00.000Z" ] ||
     { echo "The feed \`$1\` should have $2, but printed: $printed"; exit 1; }
 }

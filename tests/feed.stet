@@ -9,9 +9,19 @@ import time
 const start: Moment = time.parse("2027-03-26T12:00:00Z") else panic("it's a time")
 
 // Which of the labels are quiet.
-pub type Mix = all_watched | half_quiet
+pub type Mix = all_watched | one_quiet | half_quiet | all_quiet
 
-fn Mix.is_quiet(self, post: Int) -> Bool { self is :half_quiet and post % 2 == 1 }
+fn Mix.is_quiet(self, post: Int) -> Bool {
+  match self {
+    :all_watched => false
+    :one_quiet => post == 1
+    :half_quiet => post % 2 == 1
+    :all_quiet => true
+  }
+}
+
+// When the feed is refreshed, which decides whether its labels expire singly or in crowds.
+type Pace = each_wake | each_second | each_minute
 
 fn age(edit now: Reader, posted: Moment) -> Text {
   if now.is_before(posted + 1m) { return "just now" }
@@ -37,24 +47,28 @@ pub fn Feed.new(posts: Int, mix: Mix) -> Feed {
   Feed { graph, labels }
 }
 
-fn Feed.run(edit self) {
+fn Feed.run(edit self, pace: Pace) {
   var now = start, refreshes = 0, reports = 0
   while now < start + 10m {
     update = @graph.refresh(now)
     refreshes += 1
     reports += update.changed.size
-    now = update.wake else panic("no label is watched")
+    now = match pace {
+      :each_wake => update.wake else panic("no label is watched")
+      :each_second => now + 1s
+      :each_minute => now + 1m
+    }
   }
 
   Console.print("{refreshes} refreshes, {reports} reports, next at {now}")
 }
 
 fn main() {
-  [posts, mix] = Env.args() else panic("give a number of posts and a mix")
+  [posts, mix, pace] = Env.args() else panic("give a number of posts, a mix and a pace")
   var feed = Feed.new(
     posts.to_int() else panic("the number of posts isn't a number"),
     Mix.from_name(mix) else panic("there's no such mix"),
   )
 
-  feed.run()
+  feed.run(Pace.from_name(pace) else panic("there's no such pace"))
 }
