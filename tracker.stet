@@ -103,18 +103,17 @@ pub fn Tracker.take_due(edit self, now: Moment) -> List<Id> {
   replace(edit @pending, Set()).keys().sorted()
 }
 
-// Puts a value that was due back in its timetable, and returns whether its version is a new one.
-pub fn Tracker.report(edit self, id: Id, version: Version, span: Span) -> Bool {
+// Puts a value that was due back in its timetable, and takes its version as reported.
+pub fn Tracker.report(edit self, id: Id, version: Version, span: Span) {
   require @pending.is_empty()
   claim (old @members).get(id) is some(was)
-    and result == (was.last_reported != version)
     and @members.get(id) == Member { ..was, last_reported: version }
   claim @span_of(id) == span and @pending.is_empty()
   claim every other: Id { other == id or @keeps(old self, other) }
 
   edit member = @members[id]
   if member.is_quiet { @quiet_timetable.put(id, span) } else { @watched_timetable.put(id, span) }
-  replace(edit member.last_reported, version) != version
+  member.last_reported = version
 }
 
 // Returns the earliest expiry of a watched value that isn't pending.
